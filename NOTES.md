@@ -1,0 +1,21 @@
+# Notes
+
+## Open questions about the spec
+- **Is the premium paid out of the reserves?** The spec doesn't say. It is here, which is the safer
+  reading: an offer is judged on the reserves that are left after its premium.
+- **Are the reserves exhausted when losses exactly equal them?** They are here, which is also the
+  safer reading.
+- **What kind of contract is offered?** Each is taken to be an excess-of-loss layer that applies to
+  every flood separately, however many there are in the year. A yearly cap or a reinstatement premium
+  can't be described, and an offers file with a column for one is refused.
+- **What does "cheapest" mean?** Here it's the lowest premium, not the premium less expected
+  recoveries.
+
+## Rules that must always hold
+1. For each flood, what the pool retains and what the reinsurer pays add exactly to its cost, and the
+   reinsurer is never credited with more than the contract promises.
+2. The true chance of exhausting the reserves lies between the two bounds that are reported.
+3. Probability beyond the end of the grid is always counted against the pool.
+4. An offer passes only when its pessimistic bound meets the target.
+5. The offer that the report names passes, and no offer that passes is cheaper. If any offer passes,
+   one is named.
