@@ -1,0 +1,37 @@
+// Reinsurance contracts, and how one divides the cost of a flood.
+import ./amounts { Money, Share }
+
+// An excess-of-loss layer. For each flood, the reinsurer pays `share` of the cost above
+// `retention`, counting at most `limit` of that excess.
+pub data Contract { premium: Money, retention: Money, limit: Money, share: Share }
+
+pub const no_cover = Contract { premium: 0, retention: 0, limit: 0, share: 0 }
+
+pub data Split { retained: Money, reinsured: Money }
+
+// What the contract promises for a flood, exactly, in billionths of a cent.
+spec fn Contract.promised(self, cost: Money) -> Int {
+  if cost <= @retention {
+    0
+  } else if cost.units >= @retention.units + @limit.units {
+    @limit.units * @share.units
+  } else {
+    (cost.units - @retention.units) * @share.units
+  }
+}
+
+pub fn Contract.split(self, cost: Money) -> Split {
+  claim never panics
+  claim result.retained.units + result.reinsured.units == cost.units
+
+  // The reinsurer pays what it promised, and the pool bears any fraction of a cent.
+  claim 0 <= @promised(cost) - result.reinsured.units * 1_000_000_000 < 1_000_000_000
+
+  // The pool never counts on more than the limit, or on help with the part below its retention.
+  claim result.reinsured <= @limit
+  claim result.retained >= min(cost, @retention)
+
+  in_layer = min(max(cost - @retention, 0), @limit)
+  reinsured = in_layer.mul_div(@share.units, 1_000_000_000, :floor) else never
+  Split { retained: cost - reinsured, reinsured }
+}
