@@ -1,0 +1,71 @@
+// The grid of annual totals, and how losses are rounded onto it.
+import ./amounts { Money }
+
+// Which bound is wanted. The optimistic one rounds losses down, and the pessimistic one up.
+pub type Outlook = optimistic | pessimistic
+
+// What the pool has for paying losses.
+pub type Funds = Money where it > 0
+
+pub type Cents = Int where it >= 1
+pub type CellCount = Int where it >= 1
+
+// Cell k stands for an annual total of k steps. The cells are exactly the totals that the pool
+// survives, so the grid ends where the funds run out.
+pub type Grid { pub readonly funds: Funds, pub readonly step: Cents, pub readonly cells: CellCount }
+  claim (@cells - 1) * @step < @funds.units <= @cells * @step
+
+pub fn Grid.new(funds: Funds, step: Cents) -> Grid {
+  claim result.funds == funds and result.step == step
+
+  Grid { funds, step, cells: funds.units.ceil_div(step) }
+}
+
+// Returns how many cells a loss adds to the year's total. `@cells` means that it goes off the end.
+pub fn Grid.jump(self, loss: Money, outlook: Outlook) -> Int {
+  claim never panics
+  claim 0 <= result <= @cells
+  claim if loss >= @funds { result == @cells }
+  claim if loss < @funds {
+    match outlook {
+      :optimistic => result * @step <= loss.units < (result + 1) * @step
+      :pessimistic => (result - 1) * @step < loss.units <= result * @step
+    }
+  }
+
+  // Rounding down mustn't rescue the pool from a flood that exhausts it alone.
+  if loss >= @funds { return @cells }
+
+  match outlook {
+    :optimistic => loss.units / @step
+    :pessimistic => loss.units.ceil_div(@step)
+  }
+}
+
+spec fn total_cents(year: [Money]) -> Int { year.sum(loss => loss.units) }
+
+spec fn Grid.total_cells(self, year: [Money], outlook: Outlook) -> Int {
+  year.sum(loss => @jump(loss, outlook))
+}
+
+// Whatever losses a year brings, rounding up never hides that they exhaust the funds.
+pub proof fn rounding_up_hides_no_ruin(grid: Grid, year: [Money]) {
+  claim grid.total_cells(year, :pessimistic) >= 0
+  claim if grid.total_cells(year, :pessimistic) < grid.cells {
+    total_cents(year) <= grid.total_cells(year, :pessimistic) * grid.step
+      and total_cents(year) < grid.funds.units
+  }
+
+  if not year.is_empty() { rounding_up_hides_no_ruin(grid, year[..year.size - 1]) }
+}
+
+// And rounding down never makes a year that the pool survives look like one that it doesn't.
+pub proof fn rounding_down_invents_no_ruin(grid: Grid, year: [Money]) {
+  claim total_cents(year) >= 0
+  claim if total_cents(year) < grid.funds.units {
+    grid.total_cells(year, :optimistic) * grid.step <= total_cents(year)
+      and grid.total_cells(year, :optimistic) < grid.cells
+  }
+
+  if not year.is_empty() { rounding_down_invents_no_ruin(grid, year[..year.size - 1]) }
+}
