@@ -1,0 +1,83 @@
+// Brackets the chance that a year's losses exhaust the pool's funds.
+import ./amounts { Chance, Money, Rate }
+import ./grid { Grid, Outlook }
+import ./panjer { Arrival, Mass, Panjer, Side, certain }
+
+// What one flood costs the pool, and how often.
+pub data Loss { amount: Money, rate: Rate }
+
+pub data Bracket { low: Chance, high: Chance } where low <= high
+
+const mass_per_chance_unit = 1_000_000_000
+
+// Returns the next float in the outlook's direction, which makes up for one rounding to nearest.
+fn nudge(rate: F64, outlook: Outlook) -> F64 {
+  rate.nextafter(if outlook is :pessimistic { F64.infinity() } else { 0.0 })
+}
+
+// Rounds losses, which are in order of amount, onto the grid, and merges those with the same jump.
+fn arrivals(losses: [Loss], grid: Grid, outlook: Outlook) -> List<Arrival> {
+  var merged = List<Arrival>()
+  for loss in losses {
+    jump = grid.jump(loss.amount, outlook)
+    if jump == 0 or loss.rate == 0.0 { continue }  // It can't change a year's total.
+
+    var rate = nudge(loss.rate, outlook)  // It was rounded when it was read.
+    if merged.last() is some(last) and last.jump == jump {
+      rate = nudge(last.rate + rate, outlook)
+      _ = merged.pop()
+    }
+
+    merged.push(Arrival { jump, rate })
+  }
+
+  merged
+}
+
+// The grid holds the years that the pool survives, so a pessimist understates their probability.
+table side_for(outlook: Outlook) -> Side {
+  :optimistic  => :above
+  :pessimistic => :below
+}
+
+// Returns the probability that isn't on the grid, rounded in the outlook's direction.
+fn chance_beyond(totals: [Mass], outlook: Outlook) -> Chance {
+  spec beyond = certain - totals.sum()
+  spec counted = result.units * mass_per_chance_unit
+  claim match outlook {
+    :optimistic => counted <= max(beyond, 0) < counted + mass_per_chance_unit
+    :pessimistic => counted - mass_per_chance_unit < beyond <= counted
+  }
+
+  left = certain - totals.sum()
+  match outlook {
+    // Totals that were each rounded up can add up to a little more than 1.
+    :optimistic => Chance.units(max(left, 0) / mass_per_chance_unit)
+    :pessimistic => {
+      if left < 0 {
+        panic("totals that were rounded down can't add up to more than 1")
+      }
+
+      Chance.units(left.ceil_div(mass_per_chance_unit))
+    }
+  }
+}
+
+fn bound(losses: [Loss], grid: Grid, outlook: Outlook) -> Chance {
+  // The pessimistic bound counts against the pool all the probability that the recursion didn't
+  // place on a total that the pool survives.
+  claim if outlook is :pessimistic {
+    last Panjer.annual_totals(_, cells, side) returned totals
+      and side == :below
+      and (cells - 1) * grid.step < grid.funds.units
+      and result.units * 1_000_000_000 + totals.sum() >= 1_000_000_000_000_000_000
+  }
+
+  totals = Panjer.annual_totals(arrivals(losses, grid, outlook), grid.cells, side_for(outlook))
+  chance_beyond(totals, outlook)
+}
+
+// The losses have to be in order of amount.
+pub fn bracket_on(losses: [Loss], grid: Grid) -> Bracket {
+  Bracket { low: bound(losses, grid, :optimistic), high: bound(losses, grid, :pessimistic) }
+}

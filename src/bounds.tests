@@ -1,0 +1,68 @@
+import sim
+import tasks
+import ./grid { Funds }
+import ./model { model_error, ruin_chance }
+
+test "one flood that exhausts the funds gives the chance that it happens at all" {
+  losses = [Loss { amount: each(100, 1_000_000), rate: 0.01 }]
+
+  // 1 - exp(-0.01) is 0.00995016625...
+  expect bracket_on(losses, Grid(100, 700)) == Bracket { low: 0.009950166, high: 0.009950167 }
+}
+
+test "a coarse grid leaves open whether it takes two floods or three" {
+  losses = [Loss { amount: 45, rate: 0.5 }]
+
+  // The chance of three or more is 0.01438767796..., and of two or more 0.09020401043...
+  expect bracket_on(losses, Grid(100, 1000)) == Bracket { low: 0.014387677, high: 0.090204011 }
+  expect bracket_on(losses, Grid(100, 500)) == Bracket { low: 0.014387677, high: 0.014387678 }
+}
+
+test "floods that cost nothing or never happen are no risk at all" {
+  losses = [Loss { amount: 0, rate: 3.0 }, Loss { amount: 500, rate: 0.0 }]
+  expect bracket_on(losses, Grid(100, 1000)) == Bracket { low: 0, high: 0 }
+}
+
+test "a risk too small to print still counts against the pool" {
+  losses = [Loss { amount: 500, rate: each(1e-12, 1e-300, 5e-324) }]
+  expect bracket_on(losses, Grid(100, 1000)) == Bracket { low: 0, high: 0.000000001 }
+}
+
+test "the rates of merged floods are rounded in the outlook's direction" {
+  losses = List.filled(10, Loss { amount: 5, rate: 0.1 })
+  [low] = arrivals(losses, Grid(100, 100), :optimistic) else panic("they share a jump")
+  [high] = arrivals(losses, Grid(100, 100), :pessimistic) else panic("they share a jump")
+  expect 1.0 - 1e-14 < low.rate < 1.0 and 1.0 < high.rate < 1.0 + 1e-14
+}
+
+test "an answer from C that adds up to more than certainty isn't believed" {
+  sim.allow_panics(1)
+  Panjer.annual_totals.answer_next([certain, 1])
+  expect tasks.isolated(() => bound([], Grid(2, 100), :pessimistic)) fails tasks.StopReport { .. }
+}
+
+// A few floods, as pairs of cents and hundredths of a yearly rate.
+type Floods = List<(u8, u8)> where it.size <= 4
+type SmallAmount = Int where 1 <= it <= 400
+
+fn losses_of(floods: Floods) -> List<Loss> {
+  floods.map(((cents, rate)) => Loss { amount: Money.units(cents), rate: F64(rate) / 100.0 })
+}
+
+fn expect_encloses_model(bracket: Bracket, losses: [Loss], funds: Int) {
+  exact = ruin_chance(losses.map(loss => (loss.amount.units, loss.rate)), funds)
+  expect F64(bracket.low) <= exact + model_error and exact - model_error <= F64(bracket.high)
+}
+
+test "on any grid, the bracket holds the model's chance" (
+  floods: Floods,
+  funds: SmallAmount,
+  step: SmallAmount,
+) {
+  losses = losses_of(floods).sorted_by(loss => loss.amount)
+  expect_encloses_model(bracket_on(losses, Grid(Funds.units(funds), step)), losses, funds)
+
+  to_the_cent = bracket_on(losses, Grid(Funds.units(funds), 1))
+  expect_encloses_model(to_the_cent, losses, funds)
+  expect to_the_cent.high - to_the_cent.low <= 0.000000002
+}

@@ -1,0 +1,23 @@
+// A slow and obvious model for the tests, with no grid and no recursion of Panjer's.
+
+// Returns the chance that a year's losses reach `funds`, by trying every number of times that each
+// flood could happen. Each loss is a number of cents and a yearly rate.
+pub fn ruin_chance(losses: [(Int, F64)], funds: Int) -> F64 { 1.0 - survival_chance(losses, funds) }
+
+fn survival_chance(losses: [(Int, F64)], funds: Int) -> F64 {
+  if funds <= 0 { return 0.0 }
+  (cents, rate) = losses.first() else return 1.0
+  if cents == 0 { return survival_chance(losses[1..], funds) }
+
+  var chance = 0.0, chance_of_count = (-rate).exp(), count = 0
+  while count * cents < funds and chance_of_count > 1e-20 {
+    chance += chance_of_count * survival_chance(losses[1..], funds - count * cents)
+    count += 1
+    chance_of_count *= rate / F64(count)
+  }
+
+  chance
+}
+
+// How far the model's own rounding can take it from the exact chance.
+pub const model_error = 1e-13
