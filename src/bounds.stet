@@ -1,12 +1,22 @@
 // Brackets the chance that a year's losses exhaust the pool's funds.
 import ./amounts { Chance, Money, Rate }
-import ./grid { Grid, Outlook }
+import ./grid { CellCount, Cents, Funds, Grid, Outlook }
 import ./panjer { Arrival, Mass, Panjer, Side, certain }
 
 // What one flood costs the pool, and how often.
 pub data Loss { amount: Money, rate: Rate }
 
 pub data Bracket { low: Chance, high: Chance } where low <= high
+
+// How a bracket stands against the highest chance that the pool accepts.
+pub type Verdict = passes | misses | undecided
+
+pub fn Bracket.verdict(self, target: Chance) -> Verdict {
+  claim (result is :passes) == (@high <= target)
+  claim (result is :misses) == (@low > target)
+
+  if @high <= target { :passes } else if @low > target { :misses } else { :undecided }
+}
 
 const mass_per_chance_unit = 1_000_000_000
 
@@ -78,6 +88,57 @@ fn bound(losses: [Loss], grid: Grid, outlook: Outlook) -> Chance {
 }
 
 // The losses have to be in order of amount.
-pub fn bracket_on(losses: [Loss], grid: Grid) -> Bracket {
+fn bracket_on(losses: [Loss], grid: Grid) -> Bracket {
   Bracket { low: bound(losses, grid, :optimistic), high: bound(losses, grid, :pessimistic) }
+}
+
+// A bracket is settled once it decides the target, and is narrow enough to be worth quoting: its
+// width is at most 1% of its upper end or of the target.
+fn Bracket.is_settled(self, target: Chance) -> Bool {
+  @verdict(target) is not :undecided and (@high - @low) * 100 <= max(@high, target)
+}
+
+// Returns the grid with the largest step that rounds no loss.
+fn exact_grid(losses: [Loss], funds: Funds) -> Grid {
+  var step = 0
+  for loss in losses {
+    if loss.amount < funds { step = step.gcd(loss.amount.units) }
+  }
+
+  Grid(funds, if step == 0 { funds.units } else { step })
+}
+
+const first_cells = 1000
+
+// A bracket, and the step of the last grid that was tried for it.
+pub data Estimate { bracket: Bracket, step: Cents }
+
+// Tries finer and finer grids, until the bracket is settled or no finer grid is allowed or could
+// help.
+pub fn refine(
+  take losses: List<Loss>,
+  funds: Funds,
+  target: Chance,
+  max_cells: CellCount,
+) -> Estimate {
+  losses.sort_by_int(loss => loss.amount.units)
+  exact = exact_grid(losses, funds)
+
+  var bracket = Bracket { low: 0, high: 1 }, cells = min(first_cells, max_cells), last_step = 0
+  loop {
+    is_exact = exact.cells <= cells
+    grid = if is_exact { exact } else { Grid.with_round_step(funds, cells) }
+    if grid.step != last_step {
+      // Every grid's bounds are true, and a finer grid's aren't always the tighter ones.
+      next = bracket_on(losses, grid)
+      bracket = Bracket { low: max(bracket.low, next.low), high: min(bracket.high, next.high) }
+      last_step = grid.step
+    }
+
+    if bracket.is_settled(target) or is_exact or cells == max_cells {
+      return Estimate { bracket, step: grid.step }
+    }
+
+    cells = min(cells * 2, max_cells)
+  }
 }

@@ -1,6 +1,5 @@
 import sim
 import tasks
-import ./grid { Funds }
 import ./model { model_error, ruin_chance }
 
 test "one flood that exhausts the funds gives the chance that it happens at all" {
@@ -65,4 +64,59 @@ test "on any grid, the bracket holds the model's chance" (
   to_the_cent = bracket_on(losses, Grid(Funds.units(funds), 1))
   expect_encloses_model(to_the_cent, losses, funds)
   expect to_the_cent.high - to_the_cent.low <= 0.000000002
+}
+
+test "a bound that equals the target passes, and one that straddles it doesn't" {
+  bracket = Bracket { low: 0.004, high: 0.005 }
+  expect bracket.verdict(0.005) == :passes
+  expect bracket.verdict(each(0.004999999, 0.004)) == :undecided
+  expect bracket.verdict(0.003999999) == :misses
+}
+
+// Three of these cost 999,999.99, so only a very fine grid shows that the pool survives three.
+const thirds: List<Loss> = [Loss { amount: 333_333.33, rate: 0.5 }]
+
+// With a second, rare flood, no grid short of single cents is exact.
+const near_thirds: List<Loss> = [
+  Loss { amount: 333_320, rate: 0.5 },
+  Loss { amount: 0.01, rate: 1e-9 },
+]
+
+test "a grid that rounds nothing is used if it fits" {
+  // The chance of four or more is 0.00175162255...
+  expect refine(thirds, 1_000_000, 0.005, 100_000)
+    == Estimate { bracket: Bracket { low: 0.001751622, high: 0.001751623 }, step: 33_333_333 }
+  expect Panjer.annual_totals.calls.size == 2
+}
+
+test "the grid is refined until the target is decided, and no further" {
+  estimate = refine(near_thirds, 1_000_000, 0.005, 1_000_000)
+  expect estimate.bracket == Bracket { low: 0.001751622, high: 0.001751623 }
+  expect Panjer.annual_totals.calls.map(call => call.args.cells).chunks(2).map(pair => pair[0])
+    == [1000, 2000, 5000, 10_000, 20_000, 50_000]
+}
+
+test "a bracket that's decided but wide is still refined" {
+  expect refine(near_thirds, 1_000_000, 0.5, 1_000_000).step == 2000
+}
+
+test "refining stops at the limit on cells, with the target undecided" {
+  estimate = refine(near_thirds, 1_000_000, 0.005, 49_999)
+  expect estimate
+    == Estimate { bracket: Bracket { low: 0.001751622, high: 0.014387678 }, step: 5000 }
+}
+
+test "refined brackets hold the model's chance" (
+  floods: Floods,
+  funds: SmallAmount,
+  target: Chance,
+  max_cells: SmallAmount,
+) {
+  losses = losses_of(floods)
+  expect_encloses_model(
+    refine(losses, Funds.units(funds), target, max_cells).bracket,
+    losses,
+    funds,
+  )
+  expect Panjer.annual_totals.calls.all(call => call.args.cells <= max_cells)
 }

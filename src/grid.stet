@@ -21,6 +21,18 @@ pub fn Grid.new(funds: Funds, step: Cents) -> Grid {
   Grid { funds, step, cells: funds.units.ceil_div(step) }
 }
 
+// Returns the finest grid of at most `max_cells` whose step is 1, 2 or 5 times a power of ten.
+// Costs and contract terms tend to be round numbers, which such a step doesn't have to round.
+pub fn Grid.with_round_step(funds: Funds, max_cells: CellCount) -> Grid {
+  claim result.funds == funds and result.cells <= max_cells
+
+  least_step = funds.units.ceil_div(max_cells)
+  step = round_steps.first_where(step => step >= least_step) else least_step
+  Grid(funds, step)
+}
+
+const round_steps: List<Cents> = List.filled_by(3 * 19, i => [1, 2, 5][i % 3] * 10.pow(i / 3))
+
 // Returns how many cells a loss adds to the year's total. `@cells` means that it goes off the end.
 pub fn Grid.jump(self, loss: Money, outlook: Outlook) -> Int {
   claim never panics

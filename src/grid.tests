@@ -20,3 +20,11 @@ test "a loss between two cells is rounded both ways, and one on a cell isn't mov
 test "a loss that exhausts the funds alone is off the grid both ways" {
   expect jumps(Grid(1, 30), each(1, 1.01, 5000)) == (4, 4)
 }
+
+test "a round step is the finest that fits" {
+  expect Grid.with_round_step(1000, 1000).step == 100
+  expect Grid.with_round_step(1000.01, 1000).step == 200
+  expect Grid.with_round_step(1000, 499).step == 500
+  expect Grid.with_round_step(0.05, 1000).step == 1
+  expect Grid.with_round_step(Funds.units(Int.max_value()), 1).cells == 1
+}
