@@ -1,0 +1,97 @@
+import ./amounts { Share }
+import ./model { model_error, ruin_chance }
+
+// Without cover, one flood exhausts this pool.
+const pool = Pool { catalog: [Flood { rate: 0.01, cost: 1000 }], reserves: 1000, target: 0.001 }
+
+fn offer(take name: Text, premium: Money, retention: Money) -> Offer {
+  Offer { name, contract: Contract { premium, retention, limit: 1000, share: 1 } }
+}
+
+fn chosen_from(offers: [Offer]) -> Text? { pool.compare(offers, 1000).cheapest?.offer.name }
+
+test "the cheapest offer that passes is chosen, wherever it's listed" {
+  offers = [offer("dear", 50, 100), offer("fair", 20, 500), offer("thin", 10, 995)]
+  expect chosen_from(offers) == "fair"
+  expect chosen_from(offers.reversed()) == "fair"
+}
+
+test "nothing is chosen if nothing passes" {
+  expect chosen_from([]) is none
+  expect chosen_from([offer("thin", 10, 995)]) is none
+}
+
+test "a tie goes to the safer offer, and then to the earlier one" {
+  offers = [offer("riskier", 20, 500), offer("safer", 20, 400), offer("same", 20, 400)]
+  expect chosen_from(offers) == "safer"
+}
+
+test "the premium comes out of the reserves, and reaching zero exhausts them" {
+  expect chosen_from([offer("a cent to spare", 99.99, 900)]) == "a cent to spare"
+  expect chosen_from([offer("nothing to spare", 100, 900)]) is none
+}
+
+test "a premium that takes all the reserves is certain ruin, however good the cover" {
+  assessment = pool.assess(offer("total", each(1000, 5000), 0), 1000)
+  expect assessment.bracket == Bracket { low: 1, high: 1 } and assessment.step is none
+}
+
+test "an offer that the grid can't decide isn't chosen" {
+  uneven = Pool { ..pool, catalog: pool.catalog + [Flood { rate: 1e-9, cost: 0.01 }] }
+  offers = [offer("close", 20, 979.5)]
+  coarse = uneven.compare(offers, 100)
+  expect coarse.offers[0].bracket.verdict(pool.target) == :undecided and coarse.cheapest is none
+  expect uneven.compare(offers, 10_000).cheapest is not none
+}
+
+// Amounts are in cents, rates in hundredths, and shares in quarters.
+type Floods = List<(u8, u8)> where it.size <= 3
+type Quarters = Int where 0 <= it <= 4
+data Terms { premium: u8, retention: u8, limit: u8, quarters: Quarters }
+type Offers = List<Terms> where it.size <= 4
+
+fn model_chance(floods: Floods, reserves: Int, terms: Terms) -> F64 {
+  losses = floods.map(((cost, rate)) => {
+    covered = range_of_cents(cost).count(cent => 0 <= cent - terms.retention < terms.limit)
+    (Int(cost) - covered * terms.quarters / 4, F64(rate) / 100.0)
+  })
+
+  ruin_chance(losses, reserves - terms.premium)
+}
+
+fn range_of_cents(cost: u8) -> List<Int> { List.filled_by(cost, cent => cent) }
+
+test "every offer's bracket holds the model's chance, and the choice is really safe" (
+  floods: Floods,
+  reserves: u8,
+  percent: u8,
+  terms: Offers,
+  max_cells: u8,
+) {
+  small = Pool {
+    catalog: floods.map(((cost, rate)) => Flood {
+      rate: F64(rate) / 100.0,
+      cost: Money.units(cost),
+    }),
+    reserves: Money.units(Int(reserves) * 2),
+    target: Chance.units(Int(percent) % 100 * 10_000_000),
+  }
+
+  offers = terms.map(each => Offer {
+    name: "",
+    contract: Contract {
+      premium: Money.units(each.premium),
+      retention: Money.units(each.retention),
+      limit: Money.units(each.limit),
+      share: Share.units(each.quarters * 250_000_000),
+    },
+  })
+
+  comparison = small.compare(offers, Int(max_cells) + 1)
+  for i, assessment in comparison.offers {
+    exact = model_chance(floods, small.reserves.units, terms[i])
+    expect F64(assessment.bracket.low) <= exact + model_error
+    expect exact - model_error <= F64(assessment.bracket.high)
+    if comparison.cheapest == assessment { expect exact - model_error <= F64(small.target) }
+  }
+}
