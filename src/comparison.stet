@@ -1,10 +1,13 @@
 // Judges each offer of cover against the pool's target, and picks the cheapest that passes.
+import csv
 import ./amounts { Chance, Money, Rate }
 import ./bounds { Bracket, Loss }
 import ./contract { Contract, no_cover }
 import ./grid { CellCount, Cents, Funds }
 
 pub data Flood { rate: Rate, cost: Money }
+pub Flood is csv.Csv
+
 pub data Offer { name: Text, contract: Contract }
 
 // `target` is the highest yearly chance of exhausting its reserves that the pool accepts.

@@ -1,0 +1,60 @@
+// Reads the catalog of floods and the offers of cover from CSV.
+import csv
+import ./amounts { Money, Share }
+import ./comparison { Flood, Offer }
+import ./contract { Contract }
+
+pub data BadInput { message: Text }
+
+pub BadInput is Shown {
+  fn text(self) -> Text { @message }
+}
+
+type Name = Text where not it.is_blank(), "can't be blank"
+
+data OfferRow { name: Name, premium: Money, retention: Money, limit: Money, share: Share }
+OfferRow is csv.Csv
+
+const cells = csv.RecordOptions { trim_cells: true }
+
+// Returns a reader whose header has all of T's columns, in any order and any case.
+fn open_table<T: csv.Csv>(text: Str) -> csv.Reader {
+  var reader = csv.named_reader(text, ',')
+  reader.rename_columns(name => name.trim().lower_ascii())
+  for column in csv.column_names<T>() {
+    if not reader.names.has(column) { fail BadInput { message: "there's no column \"{column}\"" } }
+  }
+
+  reader
+}
+
+// Other columns, such as a flood's name or its river, are ignored.
+pub fn read_catalog(text: Str) -> List<Flood> {
+  var reader = open_table<Flood>(text), floods = List<Flood>()
+  while reader.next() { floods.push(reader.decode<Flood>(cells)) }
+
+  // An export that failed would otherwise pass every offer.
+  if floods.is_empty() { fail BadInput { message: "the catalog has no floods" } }
+  floods
+}
+
+pub fn read_offers(text: Str) -> List<Offer> {
+  var reader = open_table<OfferRow>(text), offers = List<Offer>(), names = Set<Text>()
+
+  // Ignoring a term, such as a yearly cap, would overstate the cover.
+  if reader.names.first_where(name => not csv.column_names<OfferRow>().has(name)) is some(name) {
+    fail BadInput { message: "the column \"{name}\" isn't a term that can be modeled" }
+  }
+
+  while reader.next() {
+    OfferRow { name, premium, retention, limit, share } = reader.decode<OfferRow>(cells)
+    if names.has(name) {
+      fail BadInput { message: "line {reader.line}: there's already an offer named \"{name}\"" }
+    }
+
+    names.add(name)
+    offers.push(Offer { name, contract: Contract { premium, retention, limit, share } })
+  }
+
+  offers
+}

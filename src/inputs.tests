@@ -1,0 +1,73 @@
+const header = "name,premium,retention,limit,share\n"
+
+fn catalog_error(text: Str) -> Text {
+  _ = read_catalog(text) catch e { return "{e}" }
+  "accepted"
+}
+
+fn offers_error(text: Str) -> Text {
+  _ = read_offers(text) catch e { return "{e}" }
+  "accepted"
+}
+
+test "a catalog is read as a spreadsheet exports it" {
+  text = "\u{feff}River, Cost ,RATE\r\n\"Ouse, upper\", 1200.50 ,1.23456789012345E-07\r\nDon,3000000,2\r\n"
+  expect read_catalog(text)
+    == [Flood { rate: 1.23456789012345e-7, cost: 1200.50 }, Flood { rate: 2.0, cost: 3_000_000 }]
+}
+
+test "offers are read in order, and there may be none" {
+  expect read_offers(header + "B,1,2,3,0.5\nA,4,5,6.07,1\n") == [
+    Offer { name: "B", contract: Contract { premium: 1, retention: 2, limit: 3, share: 0.5 } },
+    Offer { name: "A", contract: Contract { premium: 4, retention: 5, limit: 6.07, share: 1 } },
+  ]
+  expect read_offers(header) == []
+}
+
+test "a catalog with no floods or a missing column is refused" {
+  expect catalog_error("rate,cost\n") == "the catalog has no floods"
+  expect catalog_error(each("", "cost\n1\n")) == `there's no column "rate"`
+}
+
+test "a bad rate is refused, with its line" {
+  rate = each("-0.1", "1.1e12", "1e999", "nan", "inf", "1%", "")
+  expect read_catalog("rate,cost\n1,1\n{rate},1\n") fails csv.RecordError {
+    column: "rate",
+    line: 3,
+    ..,
+  }
+}
+
+test "a bad cost is refused, and never rounded" {
+  // A spreadsheet writes an amount with an exponent when it has dropped some of its digits.
+  cost = each("-1", "0.001", "100000000000000000", "1.23E+11", "$5", `"1,000"`, "")
+  expect read_catalog("rate,cost\n1,{cost}\n") fails csv.RecordError { column: "cost", line: 2, .. }
+}
+
+test "a thousands separator can't shift the cells" {
+  expect read_catalog("rate,cost\n0.1,250,000\n") fails csv.ParseError { line: 2, .. }
+}
+
+test "an offer with a bad term is refused" {
+  (column, row) = each(
+    ("name", " ,1,1,1,1"),
+    ("premium", "A,-1,1,1,1"),
+    ("retention", "A,1,-1,1,1"),
+    ("limit", "A,1,1,,1"),
+    ("share", "A,1,1,1,75"),
+  )
+  expect offers_error(header + row).contains(column)
+}
+
+test "an unknown term and a repeated name are refused" {
+  expect offers_error("name,premium,retention,limit,share,cap\n")
+    == `the column "cap" isn't a term that can be modeled`
+  expect offers_error(header + "A,1,1,1,1\nA ,2,2,2,1\n")
+    == `line 3: there's already an offer named "A"`
+}
+
+test "a column that's given twice is refused, whatever its case" {
+  expect read_catalog(
+    each("rate,cost,cost\n1,1,2\n", "rate,cost,Cost\n1,1,2\n")
+  ) fails csv.ParseError { kind: :duplicate_column, .. }
+}
