@@ -1,0 +1,77 @@
+// Writes a comparison as text for the actuary.
+import printf
+import unicode
+import ./amounts { Chance, Money }
+import ./bounds { Verdict }
+import ./comparison { Assessment, Comparison, Pool }
+
+table verdict_word(verdict: Verdict) -> Str {
+  :passes    => "passes"
+  :misses    => "fails"
+  :undecided => "undecided"
+}
+
+fn money_text(amount: Money) -> Text { amount.text().with_commas() }
+
+fn row(assessment: Assessment, target: Chance) -> List<Text> {
+  [
+    assessment.offer.name,
+    money_text(assessment.offer.contract.premium),
+    assessment.bracket.low.text(),
+    assessment.bracket.high.text(),
+    if assessment.step is some(step) { money_text(Money.units(step)) } else { "-" },
+    verdict_word(assessment.bracket.verdict(target)),
+  ]
+}
+
+fn quoted_name(assessment: Assessment) -> Text {
+  "\"{printf.replace_control_chars(assessment.offer.name)}\""
+}
+
+// Whether deciding this offer could change which one is cheapest.
+fn could_be_cheapest(assessment: Assessment, cheapest: Assessment?, target: Chance) -> Bool {
+  if assessment.bracket.verdict(target) is not :undecided { return false }
+  chosen = cheapest else return true
+  assessment.offer.contract.premium < chosen.offer.contract.premium
+}
+
+fn conclusion(comparison: Comparison, target: Chance) -> Text {
+  var text = ""
+  if comparison.cheapest is some(chosen) {
+    premium = money_text(chosen.offer.contract.premium)
+    text.add("The cheapest offer that passes is {quoted_name(chosen)}, at {premium}.\n")
+  } else {
+    text.add("No offer passes.\n")
+  }
+
+  if comparison.uncovered.bracket.verdict(target) is :passes {
+    text.add("The pool meets its target with no cover.\n")
+  }
+
+  for offer in comparison.offers {
+    if could_be_cheapest(offer, comparison.cheapest, target) {
+      text.add("{quoted_name(offer)} is undecided, and could be the cheapest. ")
+      text.add("A higher --max-cells may decide it.\n")
+    }
+  }
+
+  text
+}
+
+pub fn render(pool: Pool, comparison: Comparison) -> Text {
+  var rows: List<List<Text>> = [
+    ["Offer", "Premium", "Optimistic", "Pessimistic", "Grid step", "Verdict"],
+  ]
+  rows.push(row(comparison.uncovered, pool.target))
+  for offer in comparison.offers { rows.push(row(offer, pool.target)) }
+
+  lines = [
+    "Catalog:  {pool.catalog.size.with_noun("flood", "floods")}",
+    "Reserves: {money_text(pool.reserves)}",
+    "Target:   at most a {pool.target} chance of exhausting the reserves in a year",
+    "",
+    unicode.format_table(rows, [:left, :right, :right, :right, :right, :left]),
+    conclusion(comparison, pool.target),
+  ]
+  lines.join("\n")
+}
