@@ -1,0 +1,55 @@
+#!/usr/bin/env python3
+"""Runs the built program, $PROGRAM, on large inputs whose answers are known in closed form."""
+import os
+import subprocess
+from decimal import Decimal, getcontext
+
+getcontext().prec = 60
+
+
+def poisson_tail(rate, count):
+    """Returns the chance of at least `count` floods in a year."""
+    term, fewer = (-rate).exp(), Decimal(0)
+    for n in range(count):
+        fewer += term
+        term *= rate / (n + 1)
+    return 1 - fewer
+
+
+def check(floods, reserves, target, max_cells, exact, width):
+    """Checks that the pool's bracket with no cover holds `exact`, and is at most `width` wide."""
+    with open("floods.csv", "w") as catalog:
+        catalog.write("rate,cost\n")
+        catalog.writelines(f"{rate},{cents // 100}.{cents % 100:02}\n" for rate, cents in floods)
+    with open("offers.csv", "w") as offers:
+        offers.write("name,premium,retention,limit,share\n")
+
+    options = ["--reserves", reserves, "--target", target, "--max-cells", str(max_cells)]
+    run = subprocess.run(
+        [os.environ["PROGRAM"], "floods.csv", "offers.csv", *options], capture_output=True, text=True
+    )
+    assert run.returncode == 1 and run.stderr == "", run
+    row = next(line for line in run.stdout.splitlines() if line.startswith("(no cover)"))
+    low, high = map(Decimal, row.split()[3:5])
+    assert low <= exact <= high, (row, exact)
+    assert high - low <= Decimal(width), (row, exact)
+
+
+# A million floods with different costs. Any three exhaust the reserves, and no two do.
+check(
+    [("0.0000005", 40_000_000 + i) for i in range(1_000_000)],
+    "1000000", "0.005", 100_000, poisson_tail(Decimal("0.5"), 3), "1e-9",
+)
+
+# 100,000 floods a year, far beyond where exp(-rate) underflows.
+check(
+    [("100000", 1234)],
+    "1243872", "0.005", 200_000, poisson_tail(Decimal(100_000), 100_800), "2e-9",
+)
+
+# The largest grid. Only steps of one cent show that three floods reach the reserves.
+# The second flood is too rare to matter, but it keeps any coarser grid from being exact.
+check(
+    [("0.5", 3_333_333), ("1e-30", 1)],
+    "99999.99", "0.005", 10_000_000, poisson_tail(Decimal("0.5"), 3), "1e-9",
+)
