@@ -3,6 +3,7 @@
 import os
 import subprocess
 from decimal import Decimal, getcontext
+from math import comb, factorial
 
 getcontext().prec = 60
 
@@ -39,6 +40,16 @@ def check(floods, reserves, target, max_cells, exact, width):
 check(
     [("0.0000005", 40_000_000 + i) for i in range(1_000_000)],
     "1000000", "0.005", 100_000, poisson_tail(Decimal("0.5"), 3), "1e-9",
+)
+
+# A million floods whose costs are spread evenly up to the reserves, so that every cell has some.
+# They cost 1 to 1,000,000 tens, and n of them total under a million tens in comb(999_999, n) ways.
+survival = Decimal("-0.1").exp() * sum(
+    Decimal("1e-7") ** n / factorial(n) * comb(999_999, n) for n in range(30)
+)
+check(
+    [("1e-7", 1000 * i) for i in range(1, 1_000_001)],
+    "10000000", "0.0023915", 20_000, 1 - survival, "5e-6",
 )
 
 # 100,000 floods a year, far beyond where exp(-rate) underflows.
