@@ -19,3 +19,19 @@
 4. An offer passes only when its pessimistic bound meets the target.
 5. The offer that the report names passes, and no offer that passes is cheaper. If any offer passes,
    one is named.
+
+## Other rules
+- Between passing offers with the same premium, the one with the lower pessimistic bound is chosen, and
+  then the earlier one.
+- The "(no cover)" row is for comparison, and isn't an offer. If it passes, the report says so, but the
+  choice and the exit code still go by the offers alone.
+- The report points out each undecided offer that could be the cheapest.
+- Chances have nine decimal places, and bounds are rounded outward to those. So any risk at all, however
+  small, keeps an offer from meeting a target of 0.
+- A target has to be below 1, since 1 was probably meant as 1%.
+- A premium that takes all the reserves gives a chance of 1, with no grid.
+- A catalog with no floods is refused. An offers file with no offers is allowed, and brackets the pool
+  alone.
+- Offers need different names that aren't blank. A flood that's listed twice is counted twice.
+- Column names may be in any order and any case, and spaces around a cell are ignored. An amount in a
+  file is never rounded, and is refused if it has an exponent or a thousands separator.
