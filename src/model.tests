@@ -21,3 +21,25 @@ fn survival_chance(losses: [(Int, F64)], funds: Int) -> F64 {
 
 // How far the model's own rounding can take it from the exact chance.
 pub const model_error = 1e-13
+
+// Returns the chance of each annual total below `size`, by adding in one flood at a time, with
+// every number of times that it could happen. Each flood is a positive cost and a positive rate.
+// It works in logarithms, so a high rate doesn't underflow.
+pub fn total_chances(floods: [(Int, F64)], size: Size) -> List<F64> {
+  var chances = List.filled_by(size, total => if total == 0 { 1.0 } else { 0.0 })
+  for (cost, rate) in floods {
+    var with_flood = List.filled(size, 0.0)
+    for count in 0..size.ceil_div(cost) {
+      chance_of_count = (F64(count) * rate.ln() - rate - F64(count + 1).ln_gamma()).exp()
+      if chance_of_count < 1e-30 { continue }
+
+      for total in count * cost..size {
+        with_flood[total] += chance_of_count * chances[total - count * cost]
+      }
+    }
+
+    chances = with_flood
+  }
+
+  chances
+}

@@ -1,4 +1,5 @@
 // These tests call the real C code.
+import ./model { total_chances }
 
 // Checks that both sides enclose a probability whose exact value is between `floor` and the next
 // unit, and that they're at most `width` apart.
@@ -38,6 +39,78 @@ test "5,000 floods a year are handled, though exp(-5000) underflows" {
     (19_999, 0),
   ]
   for (total, floor) in exact { expect_encloses(below[total], above[total], floor, 50_000) }
+}
+
+test "a rare large flood reads back across the rescalings that a frequent small one causes" {
+  arrivals = [Arrival { jump: 1, rate: 800.0 }, Arrival { jump: 5000, rate: 0.001 }]
+  below = Panjer.annual_totals(arrivals, 5800, :below)
+  above = Panjer.annual_totals(arrivals, 5800, :above)
+  exact = [
+    (0, 0),
+    (620, 4614867),
+    (700, 22018602115643),
+    (800, 14089174200447388),
+    (4999, 0),
+    (5000, 0),
+    (5620, 4614),
+    (5700, 22018602115),
+    (5799, 14089174200447),
+  ]
+  for (total, floor) in exact { expect_encloses(below[total], above[total], floor, 20_000) }
+}
+
+// The last rescaling is just short of the likeliest total, so the cells before it are far from
+// negligible when the largest jump reads them.
+test "a rescaling among the likely totals is right on both sides of it" {
+  arrivals = [
+    Arrival { jump: 2, rate: 400.0 },
+    Arrival { jump: 7, rate: 317.0 },
+    Arrival { jump: 3001, rate: 0.5 },
+  ]
+  below = Panjer.annual_totals(arrivals, 9500, :below)
+  above = Panjer.annual_totals(arrivals, 9500, :above)
+  exact = [
+    (0, 0),
+    (2600, 8924707451796),
+    (2800, 457232058146480),
+    (3019, 1848258256133020),
+    (3200, 701899836768912),
+    (5600, 4345876015367),
+    (5800, 225624510210005),
+    (6020, 924129128066510),
+    (9021, 231032282016627),
+    (9499, 391842775047),
+  ]
+  for (total, floor) in exact { expect_encloses(below[total], above[total], floor, 5000) }
+}
+
+type Rescalings = Int where 1 <= it <= 5
+type ShortJump = Int where 2 <= it <= 9
+type LongJump = Int where 10 <= it <= 2000
+
+test "with several jumps and rescalings, every total has the model's chance" (
+  rescalings: Rescalings,
+  short_jump: ShortJump,
+  short_tenths: u8,
+  long_jump: LongJump,
+  long_hundredths: u8,
+) {
+  // Each 256 ln 2 floods a year, or about 177.4, bring another rescaling. A total rate a little
+  // above a multiple of that puts the last one among the likely totals.
+  floods = [
+    (1, 177.4 * F64(rescalings)),
+    (Int(short_jump), 6.0 + F64(short_tenths) / 10.0),
+    (Int(long_jump), 0.01 + F64(long_hundredths) / 100.0),
+  ]
+  arrivals = floods.map(((jump, rate)) => Arrival { jump, rate })
+  below = Panjer.annual_totals(arrivals, 3500, :below)
+  above = Panjer.annual_totals(arrivals, 3500, :above)
+  for total, chance in total_chances(floods, 3500) {
+    mass = chance * F64(certain)
+    error = mass * 1e-10 + 1.0  // The model's own error, and rounding to a whole unit.
+    expect below[total] <= above[total]
+    expect mass - error <= F64(below[total]) and F64(above[total]) <= mass + error
+  }
 }
 
 test "with no floods the total is certainly zero" {

@@ -58,6 +58,13 @@ check(
     "1243872", "0.005", 200_000, poisson_tail(Decimal(100_000), 100_800), "2e-9",
 )
 
+# A frequent flood makes the recursion rescale, and a rare one reads back across that. The pool
+# survives 5,799 small floods alone, or 799 with one large flood.
+survival = Decimal("-0.001").exp() * (
+    1 - poisson_tail(Decimal(800), 5800) + Decimal("0.001") * (1 - poisson_tail(Decimal(800), 800))
+)
+check([("800", 100), ("0.001", 500_000)], "5800", "0.0005", 100_000, 1 - survival, "1e-9")
+
 # The largest grid. Only steps of one cent show that three floods reach the reserves.
 # The second flood is too rare to matter, but it keeps any coarser grid from being exact.
 check(
