@@ -120,3 +120,74 @@ test "refined brackets hold the model's chance" (
   )
   expect Panjer.annual_totals.calls.all(call => call.args.cells <= max_cells)
 }
+
+test "a finer grid's looser bound doesn't replace a coarser grid's" {
+  // Steps of 5 cents don't round these floods, and steps of 2 cents do. Rounded down by a cent,
+  // three no longer reach 30.15, and rounded up by one, they reach 30.18. The chance of three or
+  // more is 0.01438767796..., and of four or more 0.00175162255...
+  losses = [Loss { amount: 10.05, rate: 0.5 }, Loss { amount: 0.01, rate: 1e-15 }]
+  (cents, bracket) = each(
+    (3015, Bracket { low: 0.014387677, high: 0.014387678 }),
+    (3018, Bracket { low: 0.001751622, high: 0.001751623 }),
+  )
+  funds = Funds.units(cents)
+  expect bracket_on(losses.reversed(), Grid(funds, 2))
+    == Bracket { low: 0.001751622, high: 0.014387678 }
+  expect refine(losses, funds, bracket.low, 2000) == Estimate { bracket, step: 2 }
+}
+
+// A flood of which `count` come to about the funds, so that rounding can decide a year.
+data CloseCall { count: FloodCount, extra_cents: ExtraCents, hundredths: u8 }
+type FloodCount = Int where 1 <= it <= 7
+type ExtraCents = Int where -20 <= it <= 20
+type CloseCalls = List<CloseCall> where 1 <= it.size <= 4
+
+// The first grid has too few cells to hold these funds to the cent, and this limit allows a second.
+type LargeAmount = Int where 1001 <= it <= 60_000
+type ManyCells = Int where 2500 <= it <= 20_000
+
+// Returns the model's chance when each loss below the funds is first moved by `round`.
+fn rounded_chance(losses: [Loss], funds: Int, round: fn(Int) -> Int) -> F64 {
+  rounded: List<(Int, F64)> = losses.map(loss => {
+    cents = loss.amount.units
+    (if cents < funds { round(cents) } else { cents }, loss.rate)
+  })
+
+  ruin_chance(rounded, funds)
+}
+
+test "over several grids, the bracket holds the model's chance and is the tightest they give" (
+  floods: CloseCalls,
+  funds: LargeAmount,
+  max_cells: ManyCells,
+) {
+  var losses = floods.map(flood => Loss {
+    amount: Money.units(funds / flood.count + flood.extra_cents),
+    rate: F64(flood.hundredths) / 100.0,
+  })
+
+  losses.push(Loss { amount: 0.01, rate: 0.1 })  // Now no grid short of single cents is exact.
+
+  // The target is as near the true chance as it can be while the first grid leaves it undecided.
+  first = refine(losses, Funds.units(funds), 0, 1000).bracket
+  exact = rounded_chance(losses, funds, cents => cents)
+  target = Chance.units((exact * 1e9).to_int_clamped(first.low.units, first.high.units - 1))
+  earlier_calls = Panjer.annual_totals.calls.size
+
+  estimate = refine(losses, Funds.units(funds), target, max_cells)
+  expect_encloses_model(estimate.bracket, losses, funds)
+
+  sizes = Panjer.annual_totals.calls[earlier_calls..].map(call => call.args.cells)
+  steps = [100, 50, 20, 10, 5, 2, 1].filter(step => sizes.has(funds.ceil_div(step)))
+  expect steps.size >= 2 and sizes.size == 2 * steps.size and steps.last() == estimate.step
+  expect sizes.all(size => size <= max_cells)
+
+  var low = 0.0, high = 1.0
+  for step in steps {
+    low = max(low, rounded_chance(losses, funds, cents => cents - cents % step))
+    high = min(high, rounded_chance(losses, funds, cents => cents.round_up(step)))
+  }
+
+  expect -model_error <= low - F64(estimate.bracket.low) <= 1e-9 + model_error
+  expect -model_error <= F64(estimate.bracket.high) - high <= 1e-9 + model_error
+}
