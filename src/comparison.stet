@@ -1,9 +1,10 @@
 // Judges each offer of cover against the pool's target, and picks the cheapest that passes.
 import csv
 import ./amounts { Chance, Money, Rate }
-import ./bounds { Bracket, Loss }
+import ./bounds { Bracket }
 import ./contract { Contract, no_cover }
 import ./grid { CellCount, Cents, Funds }
+import ./merging { Loss }
 
 pub data Flood { rate: Rate, cost: Money }
 pub Flood is csv.Csv
