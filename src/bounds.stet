@@ -1,7 +1,7 @@
 // Brackets the chance that a year's losses exhaust the pool's funds.
 import ./amounts { Chance }
 import ./grid { CellCount, Cents, Funds, Grid, Outlook }
-import ./merging { Loss, arrivals, is_in_order }
+import ./merging { Loss, arrivals, is_in_order, stands_for }
 import ./panjer { Mass, Panjer, Side, certain }
 
 pub data Bracket { low: Chance, high: Chance } where low <= high
@@ -24,14 +24,19 @@ table side_for(outlook: Outlook) -> Side {
   :pessimistic => :below
 }
 
-// Returns the probability that isn't on the grid, rounded in the outlook's direction.
-fn chance_beyond(totals: [Mass], outlook: Outlook) -> Chance {
-  spec beyond = certain - totals.sum()
-  spec counted = result.units * mass_per_chance_unit
-  claim match outlook {
-    :optimistic => counted <= max(beyond, 0) < counted + mass_per_chance_unit
-    :pessimistic => counted - mass_per_chance_unit < beyond <= counted
+// Whether `chance` is the probability that isn't in `totals`, rounded in the outlook's direction.
+// The numbers are written out, so that a slip in one of the code's constants would break the proof.
+spec fn is_chance_beyond(chance: Chance, totals: [Mass], outlook: Outlook) -> Bool {
+  beyond = 1_000_000_000_000_000_000 - totals.sum()
+  counted = chance.units * 1_000_000_000
+  match outlook {
+    :optimistic => counted <= max(beyond, 0) < counted + 1_000_000_000
+    :pessimistic => counted - 1_000_000_000 < beyond <= counted
   }
+}
+
+fn chance_beyond(totals: [Mass], outlook: Outlook) -> Chance {
+  claim is_chance_beyond(result, totals, outlook)
 
   left = certain - totals.sum()
   match outlook {
@@ -47,8 +52,21 @@ fn chance_beyond(totals: [Mass], outlook: Outlook) -> Chance {
   }
 }
 
+// Whether the recursion was run for these losses on the whole of this grid, with both the losses
+// and its own errors rounded for this outlook, and `chance` is all that it didn't place on the
+// grid.
+spec fn is_bound_on(grid: Grid, chance: Chance, losses: [Loss], outlook: Outlook) -> Bool {
+  any Panjer.annual_totals(merged, cells, side) returned totals {
+    stands_for(merged, losses, grid, outlook)
+      and cells == grid.cells
+      and (side == :below) == (outlook == :pessimistic)
+      and is_chance_beyond(chance, totals, outlook)
+  }
+}
+
 fn bound(losses: [Loss], grid: Grid, outlook: Outlook) -> Chance {
   proved require is_in_order(losses)
+  claim is_bound_on(grid, result, losses, outlook)
 
   // The pessimistic bound counts against the pool all the probability that the recursion didn't
   // place on a total that the pool survives.
@@ -65,6 +83,8 @@ fn bound(losses: [Loss], grid: Grid, outlook: Outlook) -> Chance {
 
 fn bracket_on(losses: [Loss], grid: Grid) -> Bracket {
   proved require is_in_order(losses)
+  claim is_bound_on(grid, result.low, losses, :optimistic)
+  claim is_bound_on(grid, result.high, losses, :pessimistic)
 
   Bracket { low: bound(losses, grid, :optimistic), high: bound(losses, grid, :pessimistic) }
 }

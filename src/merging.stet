@@ -86,7 +86,7 @@ proof fn adding_stays_outward(merged: F64, plain: F64, rate: Rate, outlook: Outl
 
 // Whether `merged` has just what these losses come to on the grid: every flood that can change a
 // year's total, each jump once, and at the rate of the floods that round to it.
-spec fn stands_for(merged: [Arrival], losses: [Loss], grid: Grid, outlook: Outlook) -> Bool {
+pub spec fn stands_for(merged: [Arrival], losses: [Loss], grid: Grid, outlook: Outlook) -> Bool {
   has_every_flood = every loss in losses {
     jump = grid.jump(loss.amount, outlook)
     if loss.rate > 0.0 and jump > 0 {
