@@ -110,6 +110,16 @@ const first_cells = 1000
 // A bracket, and the step of the last grid that was tried for it.
 pub data Estimate { bracket: Bracket, step: Cents }
 
+// Whether `chance` is such a bound for all of these losses, on a grid that was made for these
+// funds.
+pub spec fn is_bound_for(chance: Chance, losses: [Loss], cents: Int, outlook: Outlook) -> Bool {
+  any bracket_on(sorted, grid) returned _ {
+    is_permutation(sorted, losses)
+      and grid.funds.units == cents
+      and is_bound_on(grid, chance, sorted, outlook)
+  }
+}
+
 // Tries finer and finer grids, until the bracket is settled or no finer grid is allowed or could
 // help.
 pub fn refine(
@@ -118,11 +128,33 @@ pub fn refine(
   target: Chance,
   max_cells: CellCount,
 ) -> Estimate {
+  // Each end of the bracket comes from a grid, and no grid that was tried gave a tighter one.
+  claim is_bound_for(result.bracket.low, old losses, funds.units, :optimistic)
+  claim is_bound_for(result.bracket.high, old losses, funds.units, :pessimistic)
+  claim every bracket_on returned tried {
+    tried.low <= result.bracket.low and result.bracket.high <= tried.high
+  }
+
+  claim before Panjer.annual_totals(_, size, _) { size <= max_cells }
+
   losses.sort_by_int(loss => loss.amount.units)
   exact = exact_grid(losses, funds)
 
   var bracket = Bracket { low: 0, high: 1 }, cells = min(first_cells, max_cells), last_step = 0
   loop {
+    invariant if last_step == 0 {
+      bracket.low == 0 and bracket.high == 1
+    } else {
+      is_bound_for(bracket.low, old losses, funds.units, :optimistic)
+        and is_bound_for(bracket.high, old losses, funds.units, :pessimistic)
+    }
+
+    invariant every bracket_on returned tried {
+      tried.low <= bracket.low and bracket.high <= tried.high
+    }
+
+    invariant 1 <= cells <= max_cells
+
     is_exact = exact.cells <= cells
     grid = if is_exact { exact } else { Grid.with_round_step(funds, cells) }
     if grid.step != last_step {
