@@ -1,7 +1,7 @@
 // Judges each offer of cover against the pool's target, and picks the cheapest that passes.
 import csv
 import ./amounts { Chance, Money, Rate }
-import ./bounds { Bracket }
+import ./bounds { Bracket, is_bound_for }
 import ./contract { Contract, no_cover }
 import ./grid { CellCount, Cents, Funds }
 import ./merging { Loss }
@@ -19,19 +19,38 @@ pub data Assessment { offer: Offer, bracket: Bracket, step: Cents? }
 
 pub data Comparison { uncovered: Assessment, offers: List<Assessment>, cheapest: Assessment? }
 
-fn Pool.retained_losses(self, contract: Contract) -> List<Loss> {
-  // Every flood in the catalog is counted, at its own rate.
-  claim result.size == @catalog.size
-  claim every i, flood in @catalog {
-    identical(result[i].rate, flood.rate)
-      and result[i].amount.units + contract.split(flood.cost).reinsured.units == flood.cost.units
+// Whether `losses` has the pool's part of every flood in the catalog, each at its own rate.
+spec fn Pool.retains(self, losses: [Loss], contract: Contract) -> Bool {
+  losses.size == @catalog.size and every i, flood in @catalog {
+    identical(losses[i].rate, flood.rate)
+      and losses[i].amount.units + contract.split(flood.cost).reinsured.units == flood.cost.units
   }
+}
+
+fn Pool.retained_losses(self, contract: Contract) -> List<Loss> {
+  claim @retains(result, contract)
 
   @catalog.map(flood => Loss { amount: contract.split(flood.cost).retained, rate: flood.rate })
 }
 
+// Whether both ends of `bracket` are bounds for what the pool retains under this contract, on grids
+// made for the reserves less its premium. If that leaves nothing, ruin is certain.
+spec fn Pool.is_bracket_for(self, contract: Contract, bracket: Bracket) -> Bool {
+  cents = @reserves.units - contract.premium.units
+  if cents <= 0 {
+    bracket.low == 1 and bracket.high == 1
+  } else {
+    any Pool.retained_losses returned losses {
+      @retains(losses, contract)
+        and is_bound_for(bracket.low, losses, cents, :optimistic)
+        and is_bound_for(bracket.high, losses, cents, :pessimistic)
+    }
+  }
+}
+
 fn Pool.assess(self, offer: Offer, max_cells: CellCount) -> Assessment {
   claim result.offer == offer
+  claim @is_bracket_for(offer.contract, result.bracket)
   claim if offer.contract.premium >= @reserves { result.bracket.low == 1 }
 
   funds = Funds.of(@reserves - offer.contract.premium)
@@ -52,6 +71,13 @@ pub fn Pool.compare(self, offers: [Offer], max_cells: CellCount) -> Comparison {
   // Every offer is assessed.
   claim result.offers.size == offers.size
   claim every i, offer in offers { result.offers[i].offer == offer }
+
+  // Each is judged on the bracket for its own contract and premium, and so is the pool alone.
+  claim every each in result.offers { @is_bracket_for(each.offer.contract, each.bracket) }
+  claim @is_bracket_for(
+    Contract { premium: 0, retention: 0, limit: 0, share: 0 },
+    result.uncovered.bracket,
+  )
 
   // The choice is one of them, and its pessimistic bound meets the target.
   claim if result.cheapest is some(chosen) {
