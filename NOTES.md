@@ -28,6 +28,7 @@
 - The report points out each undecided offer that could be the cheapest.
 - Chances have nine decimal places, and bounds are rounded outward to those. So any risk at all, however
   small, keeps an offer from meeting a target of 0.
+- A positive rate that's too small for a float, such as 1e-400, counts as the smallest float, not as 0.
 - A target has to be below 1, since 1 was probably meant as 1%.
 - A premium that takes all the reserves gives a chance of 1, with no grid.
 - A catalog with no floods is refused. An offers file with no offers is allowed, and brackets the pool

@@ -50,7 +50,23 @@ type Quarters = Int where 0 <= it <= 4
 data Terms { premium: u8, retention: u8, limit: u8, quarters: Quarters }
 type Offers = List<Terms> where it.size <= 4
 
-fn model_chance(floods: Floods, reserves: Int, terms: Terms) -> F64 {
+fn catalog_of(floods: [(Int, u8)]) -> List<Flood> {
+  floods.map(((cost, rate)) => Flood { rate: F64(rate) / 100.0, cost: Money.units(cost) })
+}
+
+fn offer_of(terms: Terms) -> Offer {
+  Offer {
+    name: "",
+    contract: Contract {
+      premium: Money.units(terms.premium),
+      retention: Money.units(terms.retention),
+      limit: Money.units(terms.limit),
+      share: Share.units(terms.quarters * 250_000_000),
+    },
+  }
+}
+
+fn model_chance(floods: [(Int, u8)], reserves: Int, terms: Terms) -> F64 {
   losses = floods.map(((cost, rate)) => {
     covered = range_of_cents(cost).count(cent => 0 <= cent - terms.retention < terms.limit)
     (Int(cost) - covered * terms.quarters / 4, F64(rate) / 100.0)
@@ -59,34 +75,23 @@ fn model_chance(floods: Floods, reserves: Int, terms: Terms) -> F64 {
   ruin_chance(losses, reserves - terms.premium)
 }
 
-fn range_of_cents(cost: u8) -> List<Int> { List.filled_by(cost, cent => cent) }
+fn range_of_cents(cost: Int) -> List<Int> { List.filled_by(cost, cent => cent) }
 
 test "every offer's bracket holds the model's chance, and the choice is really safe" (
-  floods: Floods,
+  small_floods: Floods,
   reserves: u8,
   percent: u8,
   terms: Offers,
   max_cells: u8,
 ) {
+  floods = small_floods.map(((cost, rate)) => (Int(cost), rate))
   small = Pool {
-    catalog: floods.map(((cost, rate)) => Flood {
-      rate: F64(rate) / 100.0,
-      cost: Money.units(cost),
-    }),
+    catalog: catalog_of(floods),
     reserves: Money.units(Int(reserves) * 2),
     target: Chance.units(Int(percent) % 100 * 10_000_000),
   }
 
-  offers = terms.map(each => Offer {
-    name: "",
-    contract: Contract {
-      premium: Money.units(each.premium),
-      retention: Money.units(each.retention),
-      limit: Money.units(each.limit),
-      share: Share.units(each.quarters * 250_000_000),
-    },
-  })
-
+  offers = terms.map(offer_of)
   comparison = small.compare(offers, Int(max_cells) + 1)
   for i, assessment in comparison.offers {
     exact = model_chance(floods, small.reserves.units, terms[i])
@@ -94,4 +99,37 @@ test "every offer's bracket holds the model's chance, and the choice is really s
     expect exact - model_error <= F64(assessment.bracket.high)
     if comparison.cheapest == assessment { expect exact - model_error <= F64(small.target) }
   }
+}
+
+// Less any premium, these are still more cents than the first grid has cells.
+type LargeReserves = Int where 1300 <= it <= 20_000
+type ManyCells = Int where 2500 <= it <= 20_000
+type FloodCount = Int where 2 <= it <= 4
+
+test "an offer that takes several grids holds the model's chance, and passes only if it's safe" (
+  reserves: LargeReserves,
+  count: FloodCount,
+  hundredths: u8,
+  terms: Terms,
+  max_cells: ManyCells,
+) {
+  // `count` of the first flood come to about the funds. The other two are above any layer, so they
+  // stay a cent apart, and no grid short of single cents is exact.
+  cost = (reserves - terms.premium) / count + Int(terms.limit) * terms.quarters / 4
+  floods: List<(Int, u8)> = [(cost, hundredths), (600, 5), (601, 5)]
+  exact = model_chance(floods, reserves, terms)
+  offers = [offer_of(terms)]
+
+  // The target is as near the true chance as it can be while the first grid leaves it undecided.
+  var large = Pool { catalog: catalog_of(floods), reserves: Money.units(reserves), target: 0 }
+  first = large.compare(offers, 1000).offers[0]
+  (low, high) = (first.bracket.low.units, first.bracket.high.units)
+  large.target = Chance.units((exact * 1e9 + each(0.0, 2.0)).to_int_clamped(low, high - 1))
+
+  comparison = large.compare(offers, max_cells)
+  refined = comparison.offers[0]
+  expect refined.step != first.step
+  expect F64(refined.bracket.low) <= exact + model_error
+  expect exact - model_error <= F64(refined.bracket.high)
+  if comparison.cheapest is not none { expect exact - model_error <= F64(large.target) }
 }

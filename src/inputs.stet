@@ -1,6 +1,6 @@
 // Reads the catalog of floods and the offers of cover from CSV.
 import csv
-import ./amounts { Money, Share }
+import ./amounts { Money, Rate, Share }
 import ./comparison { Flood, Offer }
 import ./contract { Contract }
 
@@ -28,10 +28,28 @@ fn open_table<T: csv.Csv>(text: Str) -> csv.Reader {
   reader
 }
 
+// A rate such as 1e-400 is too small for a float, and parses as 0, which would mean no risk at all.
+// This gives it the smallest float instead, which the optimistic bound still rounds down to 0.
+fn rate_without_underflow(parsed: Rate, reader: csv.Reader) -> Rate {
+  if parsed != 0.0 { return parsed }
+
+  written = (reader.get("rate") else panic("the rate was just parsed")).trim().lower_ascii()
+  (digits, _) = written.cut('e')
+  if not digits.bytes.any(byte => byte is '1'..='9') { return parsed }
+  if digits.starts_with("-") {
+    fail csv.RecordError { column: "rate", line: reader.line, message: "must be from 0 to 1e12" }
+  }
+
+  5e-324
+}
+
 // Other columns, such as a flood's name or its river, are ignored.
 pub fn read_catalog(text: Str) -> List<Flood> {
   var reader = open_table<Flood>(text), floods = List<Flood>()
-  while reader.next() { floods.push(reader.decode<Flood>(cells)) }
+  while reader.next() {
+    flood = reader.decode<Flood>(cells)
+    floods.push(Flood { ..flood, rate: rate_without_underflow(flood.rate, reader) })
+  }
 
   // An export that failed would otherwise pass every offer.
   if floods.is_empty() { fail BadInput { message: "the catalog has no floods" } }

@@ -30,12 +30,20 @@ test "a catalog with no floods or a missing column is refused" {
 }
 
 test "a bad rate is refused, with its line" {
-  rate = each("-0.1", "1.1e12", "1e999", "nan", "inf", "1%", "")
+  rate = each("-0.1", "-1e-400", "1.1e12", "1e999", "nan", "inf", "1%", "")
   expect read_catalog("rate,cost\n1,1\n{rate},1\n") fails csv.RecordError {
     column: "rate",
     line: 3,
     ..,
   }
+}
+
+test "a rate is only read as zero if it was written as zero" {
+  zero = each("0", "0.000", "-0", "0e5", " 0.00E-12 ")
+  expect read_catalog("rate,cost\n{zero},1\n")[0].rate == 0.0
+
+  tiny = each("1e-400", " +2.4E-324 ", "0.{"0".repeat(400)}1")
+  expect read_catalog("cost, Rate\n1,{tiny}\n")[0].rate == 5e-324
 }
 
 test "a bad cost is refused, and never rounded" {

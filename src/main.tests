@@ -49,6 +49,14 @@ test "it exits with 1 if no offer passes" with scenarios {
   })
 }
 
+test "a rate too small for a float still keeps an offer from meeting a target of 0" with scenarios {
+  with_tool(() => {
+    write_file("floods", "rate,cost\n1e-400,1000\n")
+    run = run_command("floods offers --reserves 1000 --target 0")
+    expect run.exit_code == 1 and run.stdout.count("0.000000000  0.000000001") == 4
+  })
+}
+
 test "--max-cells limits the grid" with scenarios {
   with_tool(() => {
     run = run_command("{usual} --max-cells 1")
