@@ -52,6 +52,16 @@ fn read_table<T: Owned, E: Shown>(file: cli.File, parse: fn(Str) -> T fails E) -
 }
 
 fn run(options: Options) -> Exit {
+  // The exit code says that an offer passes exactly when one's pessimistic bound, for the reserves
+  // that were given, meets the target that was given.
+  claim if succeeds {
+    last Pool.compare(judged, _, _) returned found
+      and judged.reserves == options.reserves
+      and judged.target == options.target
+      and result.code
+        == if found.offers.any(offer => offer.bracket.high <= options.target) { 0 } else { 1 }
+  }
+
   catalog = read_table(options.catalog, inputs.read_catalog)
   offers = read_table(options.offers, inputs.read_offers)
   pool = Pool { catalog, reserves: options.reserves, target: options.target }

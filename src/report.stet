@@ -14,6 +14,10 @@ table verdict_word(verdict: Verdict) -> Str {
 fn money_text(amount: Money) -> Text { amount.text().with_commas() }
 
 fn row(assessment: Assessment, target: Chance) -> List<Text> {
+  // A row says "passes" exactly when the pessimistic bound that it shows meets the target.
+  claim result.size == 6 and result[3] == assessment.bracket.high.text()
+  claim (result.last() == "passes") == (assessment.bracket.high <= target)
+
   [
     assessment.offer.name,
     money_text(assessment.offer.contract.premium),
