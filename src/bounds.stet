@@ -95,10 +95,22 @@ fn Bracket.is_settled(self, target: Chance) -> Bool {
   @verdict(target) is not :undecided and (@high - @low) * 100 <= max(@high, target)
 }
 
+spec fn rounds_nothing(step: Cents, losses: [Loss], funds: Funds) -> Bool {
+  every loss in losses { loss.amount >= funds or loss.amount.units % step == 0 }
+}
+
 // Returns the grid with the largest step that rounds no loss.
 fn exact_grid(losses: [Loss], funds: Funds) -> Grid {
+  claim result.funds == funds and rounds_nothing(result.step, losses, funds)
+
   var step = 0
-  for loss in losses {
+  for at, loss in losses {
+    invariant step >= 0
+    invariant every done in losses[..at] {
+      done.amount >= funds
+        or if step == 0 { done.amount.units == 0 } else { done.amount.units % step == 0 }
+    }
+
     if loss.amount < funds { step = step.gcd(loss.amount.units) }
   }
 
@@ -133,6 +145,12 @@ pub fn refine(
   claim is_bound_for(result.bracket.high, old losses, funds.units, :pessimistic)
   claim every bracket_on returned tried {
     tried.low <= result.bracket.low and result.bracket.high <= tried.high
+  }
+
+  // It only leaves the target undecided if no finer grid is allowed or could help.
+  claim if result.bracket.low <= target < result.bracket.high {
+    result.step == Grid.with_round_step(funds, max_cells).step
+      or rounds_nothing(result.step, old losses, funds)
   }
 
   claim before Panjer.annual_totals(_, size, _) { size <= max_cells }
