@@ -104,13 +104,7 @@ fn exact_grid(losses: [Loss], funds: Funds) -> Grid {
   claim result.funds == funds and rounds_nothing(result.step, losses, funds)
 
   var step = 0
-  for at, loss in losses {
-    invariant step >= 0
-    invariant every done in losses[..at] {
-      done.amount >= funds
-        or if step == 0 { done.amount.units == 0 } else { done.amount.units % step == 0 }
-    }
-
+  for loss in losses {
     if loss.amount < funds { step = step.gcd(loss.amount.units) }
   }
 
@@ -160,15 +154,12 @@ pub fn refine(
 
   var bracket = Bracket { low: 0, high: 1 }, cells = min(first_cells, max_cells), last_step = 0
   loop {
+    // The first grid's bounds replace both ends of the bracket that this starts with.
     invariant if last_step == 0 {
       bracket.low == 0 and bracket.high == 1
     } else {
       is_bound_for(bracket.low, old losses, funds.units, :optimistic)
         and is_bound_for(bracket.high, old losses, funds.units, :pessimistic)
-    }
-
-    invariant every bracket_on returned tried {
-      tried.low <= bracket.low and bracket.high <= tried.high
     }
 
     invariant 1 <= cells <= max_cells

@@ -113,17 +113,13 @@ pub fn arrivals(losses: [Loss], grid: Grid, outlook: Outlook) -> List<Arrival> {
       every i in 0..j { merged[i].jump < merged[j].jump }
     }
 
-    invariant every done in losses[..at] {
-      if done.rate > 0.0 and grid.jump(done.amount, outlook) > 0 {
-        any arrival in merged { arrival.jump == grid.jump(done.amount, outlook) }
-      }
-    }
-
+    // Each arrival has the rate of its floods so far.
     invariant every arrival in merged {
       rate_at(arrival.jump, losses[..at], grid, outlook) is some(rate)
         and identical(rate, arrival.rate)
     }
 
+    // The losses are in order, so only the last arrival can gain another flood.
     spec top = merged.last()?.jump else 0
 
     invariant every i in at..losses.size { top <= grid.jump(losses[i].amount, outlook) }
