@@ -65,22 +65,47 @@ times the number of different rounded losses, so an offer very close to the targ
 minute at the default limit, and a hundred times that with ten times the cells.
 
 ## What's proved, and what's tested
-Proved, for every input:
-- A flood's retained and reinsured amounts add exactly to its cost. The reinsured amount is what the
-  contract promises, less any fraction of a cent. Every flood in the catalog is split in this way.
-- Whatever losses a year brings, rounding them up never hides that they exhaust the funds that the
-  grid was made for, and rounding them down never makes it seem that they do.
-- A grid's pessimistic bound counts against the pool all the probability that the C code didn't place
-  on the grid.
-- An offer passes exactly when its pessimistic bound meets the target. The chosen offer passes, no
-  offer that passes has a lower premium, and one is chosen if any passes. An offer whose premium takes
-  all the reserves is never chosen.
+The proofs run from the catalog, once it's read, to the call of the C code, and from that code's answer
+to the verdict. Nothing is proved about the C code itself, so **that the true chance lies between the
+bounds is only tested.**
 
-Checked on every call: the C code returns one probability from 0 to 1 for each cell, those that it
-rounded down add up to at most 1, and the bounds from all the grids are in order.
+### Proved, for every input
+- **Splitting.** A flood's retained and reinsured amounts add exactly to its cost. The reinsured amount
+  is what the contract promises, less any fraction of a cent.
+- **The grid.** Its cells are exactly the multiples of its step that the pool survives. Whatever losses
+  a year brings, rounding them up never hides that they exhaust the funds, and rounding them down never
+  makes it seem that they do.
+- **Each offer's bounds.** Each comes from a run of the C code on a grid made for the reserves less that
+  offer's premium, and is all the probability that the run didn't place on the grid, rounded outward.
+  If the premium leaves nothing, both are 1. The same holds for the pool with no cover.
+- **What that run is given.** It gets the pool's part of every flood under that offer's contract, except
+  those whose rate or rounded loss is zero, and nothing else. For the pessimistic bound, losses are
+  rounded up and the C code is asked to understate the chance of survival. For the optimistic one, they
+  are rounded down and it's asked to overstate it.
+- **Merging.** Floods that round to the same cell are passed as one, with their rates added. Each rate
+  and each sum is moved one float up for the pessimistic bound, and one down for the optimistic, so the
+  total is never on the wrong side of a plain floating-point sum. That this also encloses the exact sum
+  is only tested.
+- **Refining.** The bounds are the tightest that any grid tried gave, and the C code never gets more
+  cells than the limit. A target is left undecided only at the finest round step that the limit allows,
+  or at a step that rounds no loss.
+- **The verdict.** A row says "passes" exactly when its pessimistic bound meets the target. The chosen
+  offer passes, no offer that passes has a lower premium, and one is chosen if any passes. An offer
+  whose premium takes all the reserves is never chosen. Once the report is written, the exit code is 0
+  if an offer passes for the reserves and the target that were given, and otherwise 1.
 
-Only tested: **that the true chance lies between the bounds.** It rests on the C recursion and its
-rounding, on merging the floods' rates, on taking the premium from the reserves, and on combining the
-grids' bounds. These are compared with a slow model on generated pools, and with 60-digit closed forms
-on inputs of up to a million floods and ten million cells. Reading the files, breaking ties, deciding
-when to stop refining and printing the report are also only tested.
+### Checked at run time
+The program stops with no report unless the C code returns one probability from 0 to 1 for each cell,
+those that it rounded down add up to at most 1, and the bounds from all the grids are in order.
+
+### Only tested
+- **The C recursion and its rounding.** Single cells are compared with 60-digit values, with and without
+  rescaling, including where a large flood reads far back across several rescalings. On generated
+  catalogs of three floods that force rescaling, every cell is compared with a slow model, to one part
+  in 10^10.
+- **The whole bracket.** It's compared with a slow model on generated pools of up to five floods. Some
+  take one grid, and others are made to take several, of up to 20,000 cells. The built program is
+  compared with 60-digit closed forms, on inputs of up to a million floods and ten million cells.
+- **The rest:** reading the options and files and handing them on, breaking ties, choosing round steps,
+  that refining ends and narrows a decided bracket to 1%, and the report apart from each row's
+  pessimistic bound and verdict.

@@ -75,6 +75,8 @@ fn run(options: Options) -> Exit {
 }
 
 fn main() -> u8 {
+  claim every run returned outcome { result == outcome.code }
+
   options = cli.read<Options>("floodpool") catch e { return cli.report(e) }
   exit = run(options) catch failure {
     return io.report(failure.exit.code, "floodpool: {system.unquoted_line(failure.message)}")
