@@ -87,8 +87,8 @@ bounds is only tested.**
   total is never on the wrong side of a plain floating-point sum. That this also encloses the exact sum
   is only tested.
 - **Refining.** The bounds are the tightest that any grid tried gave, and the C code never gets more
-  cells than the limit. A target is left undecided only at the finest round step that the limit allows,
-  or at a step that rounds no loss.
+  cells than the limit. A target is left undecided only at the step that's chosen for that limit, or at
+  one that rounds no loss. That the chosen step is the finest round one that fits is only tested.
 - **The verdict.** A row says "passes" exactly when its pessimistic bound meets the target. The chosen
   offer passes, no offer that passes has a lower premium, and one is chosen if any passes. An offer
   whose premium takes all the reserves is never chosen. Once the report is written, the exit code is 0
@@ -106,6 +106,6 @@ those that it rounded down add up to at most 1, and the bounds from all the grid
 - **The whole bracket.** It's compared with a slow model on generated pools of up to five floods. Some
   take one grid, and others are made to take several, of up to 20,000 cells. The built program is
   compared with 60-digit closed forms, on inputs of up to a million floods and ten million cells.
-- **The rest:** reading the options and files and handing them on, breaking ties, choosing round steps,
-  that refining ends and narrows a decided bracket to 1%, and the report apart from each row's
-  pessimistic bound and verdict.
+- **The rest:** reading the options and files and handing them on, breaking ties, that refining ends
+  and narrows a decided bracket to 1%, and the report apart from each row's pessimistic bound and
+  whether it says "passes".
