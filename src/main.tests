@@ -75,6 +75,17 @@ test "bad files are refused by name, with no report" with scenarios {
   })
 }
 
+test "an amount with a point between its thousands is refused" with scenarios {
+  with_tool(() => {
+    expect run_command("floods offers --reserves 1.000 --target 0.001")
+      == refused("--reserves has to be a number with at most 2 decimal places (see --help)")
+
+    write_file("floods", "rate,cost\n0.01,250.000\n")
+    expect run_command(usual)
+      == refused("floods: cost: must be a number with at most 2 decimal places, on line 2")
+  })
+}
+
 test "bad options are refused" with scenarios {
   options = each(
     "--reserves 1",
