@@ -52,6 +52,32 @@ test "a bad cost is refused, and never rounded" {
   expect read_catalog("rate,cost\n1,{cost}\n") fails csv.RecordError { column: "cost", line: 2, .. }
 }
 
+// Returns what each of the files' four columns of money makes of a cell, or none if it's refused.
+fn amounts_read(cell: Str) -> List<Money?> {
+  [
+    (read_catalog("rate,cost\n1,{cell}\n").first()?.cost) catch _ { none },
+    (read_offers(header + "A,{cell},1,1,1\n").first()?.contract.premium) catch _ { none },
+    (read_offers(header + "A,1,{cell},1,1\n").first()?.contract.retention) catch _ { none },
+    (read_offers(header + "A,1,1,{cell},1\n").first()?.contract.limit) catch _ { none },
+  ]
+}
+
+test "in any country's style, an amount is read as what it means, or refused" (
+  digits: u16,
+  cents: u8,
+) {
+  whole = Int(digits) * each(1, 10, 1000)
+  separator = each("", ",", ".", " ", "\u{a0}", "'")
+  mark = if separator == "." { "," } else { "." }
+  (fraction, extra) = each(("", 0), ("{mark}{(Int(cents) % 100).zero_pad(2)}", Int(cents) % 100))
+  written = whole.with_commas().replace(",", separator) + fraction
+
+  is_plain = (whole < 1000 or separator == "") and not fraction.has(',')
+  for amount in amounts_read("\" {written} \"") {
+    expect amount == if is_plain { Money.units(whole * 100 + extra) } else { none }
+  }
+}
+
 test "a thousands separator can't shift the cells" {
   expect read_catalog("rate,cost\n0.1,250,000\n") fails csv.ParseError { line: 2, .. }
 }
