@@ -36,3 +36,5 @@
 - Offers need different names that aren't blank. A flood that's listed twice is counted twice.
 - Column names may be in any order and any case, and spaces around a cell are ignored. An amount in a
   file is never rounded, and is refused if it has an exponent or a thousands separator.
+- A third decimal place in an amount is refused even if it's 0, since 250.000 may mean 250,000. That
+  goes for `--reserves` too.

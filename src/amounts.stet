@@ -1,6 +1,14 @@
 // The kinds of number that the program deals in. Each range is checked once, as input is read.
 
-pub type Money = Decimal(2) where it >= 0
+pub type SignedMoney = Decimal(2)
+pub type Money = SignedMoney where it >= 0
+
+// Whether an amount is written with more than two decimal places. Money itself would read 250.000
+// as 250, though that's how much of the world writes 250,000.
+pub fn has_extra_places(written: Str) -> Bool {
+  (_, some(places)) = written.trim().cut('.') else return false
+  places.size > 2 and places.bytes.all(byte => byte.is_digit())
+}
 
 // The fraction of a layer that a reinsurer pays.
 pub type Share = Decimal(9) where 0 <= it <= 1

@@ -1,6 +1,6 @@
 // Reads the catalog of floods and the offers of cover from CSV.
 import csv
-import ./amounts { Money, Rate, Share }
+import ./amounts { Money, Rate, Share, has_extra_places }
 import ./comparison { Flood, Offer }
 import ./contract { Contract }
 
@@ -28,6 +28,18 @@ fn open_table<T: csv.Csv>(text: Str) -> csv.Reader {
   reader
 }
 
+fn refuse_extra_places(reader: csv.Reader, columns: [Str]) {
+  for column in columns {
+    if has_extra_places(reader.get(column) else panic("the row was just decoded")) {
+      fail csv.RecordError {
+        column,
+        line: reader.line,
+        message: "must be a number with at most 2 decimal places",
+      }
+    }
+  }
+}
+
 // A rate such as 1e-400 is too small for a float, and parses as 0, which would mean no risk at all.
 // This gives it the smallest float instead, which the optimistic bound still rounds down to 0.
 fn rate_without_underflow(parsed: Rate, reader: csv.Reader) -> Rate {
@@ -48,6 +60,7 @@ pub fn read_catalog(text: Str) -> List<Flood> {
   var reader = open_table<Flood>(text), floods = List<Flood>()
   while reader.next() {
     flood = reader.decode<Flood>(cells)
+    refuse_extra_places(reader, ["cost"])
     floods.push(Flood { ..flood, rate: rate_without_underflow(flood.rate, reader) })
   }
 
@@ -66,6 +79,7 @@ pub fn read_offers(text: Str) -> List<Offer> {
 
   while reader.next() {
     OfferRow { name, premium, retention, limit, share } = reader.decode<OfferRow>(cells)
+    refuse_extra_places(reader, ["premium", "retention", "limit"])
     if names.has(name) {
       fail BadInput { message: "line {reader.line}: there's already an offer named \"{name}\"" }
     }

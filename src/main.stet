@@ -5,10 +5,26 @@
 import cli
 import io
 import system
-import ./amounts { Chance, Money }
+import ./amounts { Chance, Money, SignedMoney, has_extra_places }
 import ./comparison { Pool }
 import ./inputs
 import ./report
+
+// The amount in --reserves, which is read more strictly than Money is.
+data Reserves { amount: Money }
+
+Reserves is Shown {
+  fn text(self) -> Text { @amount.text() }
+}
+
+Reserves is FromText {
+  misfit = "must be a number from 0 up, with at most 2 decimal places"
+
+  fn read(text: Str) -> Reserves? {
+    if has_extra_places(text) { return none }
+    Reserves { amount: try Money.of(try SignedMoney.read(text)) }
+  }
+}
 
 // A target of 1 would pass anything, and was probably meant as 1%.
 type Target = Chance where it < 1, "must be below 1, as in 0.005 for one year in 200"
@@ -20,7 +36,7 @@ type MaxCells = Int where 1 <= it <= 10_000_000
 data Options {
   catalog: cli.File,  // CSV of floods, with the columns rate and cost
   offers: cli.File,  // CSV with the columns name, premium, retention, limit and share
-  reserves: Money,  // what the pool holds, before any premium
+  reserves: Reserves,  // what the pool holds, before any premium
   target: Target,  // the highest acceptable yearly chance of exhausting it, such as 0.005
   max_cells: MaxCells = 100_000,  // the most cells that a grid may have
 }
@@ -56,7 +72,7 @@ fn run(options: Options) -> Exit {
   // that were given, meets the target that was given.
   claim if succeeds {
     last Pool.compare(judged, _, _) returned found
-      and judged.reserves == options.reserves
+      and judged.reserves == options.reserves.amount
       and judged.target == options.target
       and result.code
         == if found.offers.any(offer => offer.bracket.high <= options.target) { 0 } else { 1 }
@@ -64,7 +80,7 @@ fn run(options: Options) -> Exit {
 
   catalog = read_table(options.catalog, inputs.read_catalog)
   offers = read_table(options.offers, inputs.read_offers)
-  pool = Pool { catalog, reserves: options.reserves, target: options.target }
+  pool = Pool { catalog, reserves: options.reserves.amount, target: options.target }
   comparison = pool.compare(offers, options.max_cells)
 
   io.write_stdout(report.render(pool, comparison)) catch e {

@@ -77,12 +77,21 @@ test "bad files are refused by name, with no report" with scenarios {
 
 test "an amount with a point between its thousands is refused" with scenarios {
   with_tool(() => {
-    expect run_command("floods offers --reserves 1.000 --target 0.001")
-      == refused("--reserves has to be a number with at most 2 decimal places (see --help)")
+    expect run_command("floods offers --reserves 1.000 --target 0.001") == refused(
+      "--reserves must be a number from 0 up, with at most 2 decimal places (see --help)"
+    )
 
     write_file("floods", "rate,cost\n0.01,250.000\n")
     expect run_command(usual)
       == refused("floods: cost: must be a number with at most 2 decimal places, on line 2")
+  })
+}
+
+test "the reserves may have cents or an exponent" with scenarios {
+  reserves = each("1234", "1234.00", "1.234e3")
+  with_tool(() => {
+    run = run_command("floods offers --reserves {reserves} --target 0.001")
+    expect run.exit_code == 0 and run.stdout.contains("Reserves: 1,234.00\n")
   })
 }
 
