@@ -100,6 +100,11 @@ test "an unknown term and a repeated name are refused" {
     == `line 3: there's already an offer named "A"`
 }
 
+test "a name that the report would show as another row's, or as nothing, is refused" {
+  name = each("Harbor\u{a0}", "Har\u{200b}bor", "(no cover)", "\u{200e}")
+  expect offers_error(header + "Harbor,1,1,1,1\n{name},2,2,2,1\n") != "accepted"
+}
+
 test "a column that's given twice is refused, whatever its case" {
   expect read_catalog(
     each("rate,cost,cost\n1,1,2\n", "rate,cost,Cost\n1,1,2\n")
