@@ -105,6 +105,35 @@ test "a name that the report would show as another row's, or as nothing, is refu
   expect offers_error(header + "Harbor,1,1,1,1\n{name},2,2,2,1\n") != "accepted"
 }
 
+// Pieces of a name, and what a reader of the report sees of each.
+table Piece          | written: Str | seen: Str {
+  lower              | "a"          | "a"
+  upper              | "A"          | "A"
+  accented           | "\u{e9}"     | "\u{e9}"
+  combining          | "e\u{301}"   | "\u{e9}"
+  space              | " "          | " "
+  no_break_space     | "\u{a0}"     | " "
+  zero_width_space   | "\u{200b}"   | ""
+  soft_hyphen        | "\u{ad}"     | ""
+  direction_mark     | "\u{200e}"   | ""
+  direction_override | "\u{202e}"   | "\u{fffd}"
+  escape             | "\u{1b}"     | "\u{fffd}"
+  no_cover           | "(no cover)" | "(no cover)"
+}
+
+type Pieces = List<Piece> where it.size <= 3
+
+test "offers are accepted just when a reader can tell every row's name from the others" (
+  common: Pieces,
+) {
+  names = [common + [each(Piece.all)], each(common + [each(Piece.all)], [each(Piece.all)] + common)]
+  rows = names.map(name => "{name.map(piece => piece.written).join("")},1,1,1,1\n")
+  seen = names.map(name => "{name.map(piece => piece.seen).join("").trim()}")
+
+  are_distinct = Set.of(seen + ["", "(no cover)"]).size == 4
+  expect (offers_error(header + rows.join("")) == "accepted") == are_distinct
+}
+
 test "a column that's given twice is refused, whatever its case" {
   expect read_catalog(
     each("rate,cost,cost\n1,1,2\n", "rate,cost,Cost\n1,1,2\n")
