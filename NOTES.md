@@ -33,7 +33,10 @@
 - A premium that takes all the reserves gives a chance of 1, with no grid.
 - A catalog with no floods is refused. An offers file with no offers is allowed, and brackets the pool
   alone.
-- Offers need different names that aren't blank. A flood that's listed twice is counted twice.
+- Offers need names that look different in the report, and aren't blank or "(no cover)". Invisible
+  characters, the kind of space and how an accent was typed make no difference. Case does, and so do
+  like-looking letters from different alphabets.
+- A flood that's listed twice is counted twice.
 - Column names may be in any order and any case, and spaces around a cell are ignored. An amount in a
   file is never rounded, and is refused if it has an exponent or a thousands separator.
 - A third decimal place in an amount is refused even if it's 0, since 250.000 may mean 250,000. That

@@ -17,6 +17,9 @@ pub data Pool { catalog: List<Flood>, reserves: Money, target: Chance }
 // `step` is none if the premium alone exhausts the reserves, so that no grid was needed.
 pub data Assessment { offer: Offer, bracket: Bracket, step: Cents? }
 
+// The name of the row for the pool alone.
+pub const no_cover_name = "(no cover)"
+
 pub data Comparison { uncovered: Assessment, offers: List<Assessment>, cheapest: Assessment? }
 
 // Whether `losses` has the pool's part of every flood in the catalog, each at its own rate.
@@ -97,7 +100,7 @@ pub fn Pool.compare(self, offers: [Offer], max_cells: CellCount) -> Comparison {
     chosen.offer.contract.premium < @reserves
   }
 
-  uncovered = @assess(Offer { name: "(no cover)", contract: no_cover }, max_cells)
+  uncovered = @assess(Offer { name: no_cover_name, contract: no_cover }, max_cells)
   var assessed = List<Assessment>()
   for offer in offers { assessed.push(@assess(offer, max_cells)) }
 

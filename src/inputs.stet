@@ -1,7 +1,8 @@
 // Reads the catalog of floods and the offers of cover from CSV.
 import csv
+import unicode
 import ./amounts { Money, Rate, Share, has_extra_places }
-import ./comparison { Flood, Offer }
+import ./comparison { Flood, Offer, no_cover_name }
 import ./contract { Contract }
 
 pub data BadInput { message: Text }
@@ -10,7 +11,19 @@ pub BadInput is Shown {
   fn text(self) -> Text { @message }
 }
 
-type Name = Text where not it.is_blank(), "can't be blank"
+// Returns what a reader sees of a name in the report's table.
+fn appearance(name: Str) -> Text {
+  var seen = ""
+  for char in unicode.format_table([[name]], []).chars {
+    if not unicode.is_default_ignorable(char) {
+      seen.push_char(if char.is_space() { ' ' } else { char })
+    }
+  }
+
+  unicode.nfc(seen.trim())
+}
+
+type Name = Text where not it.is_blank() and not appearance(it).is_empty(), "can't be blank"
 
 data OfferRow { name: Name, premium: Money, retention: Money, limit: Money, share: Share }
 OfferRow is csv.Csv
@@ -80,11 +93,18 @@ pub fn read_offers(text: Str) -> List<Offer> {
   while reader.next() {
     OfferRow { name, premium, retention, limit, share } = reader.decode<OfferRow>(cells)
     refuse_extra_places(reader, ["premium", "retention", "limit"])
-    if names.has(name) {
-      fail BadInput { message: "line {reader.line}: there's already an offer named \"{name}\"" }
+
+    // The report identifies its choice by name alone.
+    seen = appearance(name)
+    if seen == no_cover_name {
+      fail BadInput { message: "line {reader.line}: \"{seen}\" is the row for the pool alone" }
     }
 
-    names.add(name)
+    if names.has(seen) {
+      fail BadInput { message: "line {reader.line}: there's already an offer named \"{seen}\"" }
+    }
+
+    names.add(seen)
     offers.push(Offer { name, contract: Contract { premium, retention, limit, share } })
   }
 
