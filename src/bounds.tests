@@ -83,6 +83,11 @@ test "a grid that rounds nothing is used if it fits" {
   expect Panjer.annual_totals.calls.size == 2
 }
 
+test "a flood that never happens doesn't keep the grid from being exact" {
+  expect refine(thirds + [Loss { amount: 0.01, rate: 0.0 }], 1_000_000, 0.005, 100_000)
+    == Estimate { bracket: Bracket { low: 0.001751622, high: 0.001751623 }, step: 33_333_333 }
+}
+
 test "the grid is refined until the target is decided, and no further" {
   estimate = refine(near_thirds, 1_000_000, 0.005, 1_000_000)
   expect estimate.bracket == Bracket { low: 0.001751622, high: 0.001751623 }
