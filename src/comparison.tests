@@ -101,6 +101,23 @@ test "every offer's bracket holds the model's chance, and the choice is really s
   }
 }
 
+test "floods that never happen or cost nothing change nothing in the comparison" (
+  small_floods: Floods,
+  idle_cost: u8,
+  reserves: u16,
+  target: Chance,
+  terms: Offers,
+  max_cells: u8,
+) {
+  catalog = catalog_of(small_floods.map(((cost, rate)) => (Int(cost) * 7, rate)))
+  plain = Pool { catalog, reserves: Money.units(reserves), target }
+  idle = each(Flood { rate: 0.0, cost: Money.units(idle_cost) }, Flood { rate: 2.0, cost: 0 })
+  padded = Pool { ..plain, catalog: [idle] + catalog }
+
+  offers = terms.map(offer_of)
+  expect padded.compare(offers, Int(max_cells) + 1) == plain.compare(offers, Int(max_cells) + 1)
+}
+
 // Less any premium, these are still more cents than the first grid has cells.
 type LargeReserves = Int where 1300 <= it <= 20_000
 type ManyCells = Int where 2500 <= it <= 20_000
