@@ -96,16 +96,18 @@ fn Bracket.is_settled(self, target: Chance) -> Bool {
 }
 
 spec fn rounds_nothing(step: Cents, losses: [Loss], funds: Funds) -> Bool {
-  every loss in losses { loss.amount >= funds or loss.amount.units % step == 0 }
+  every loss in losses {
+    loss.rate == 0.0 or loss.amount >= funds or loss.amount.units % step == 0
+  }
 }
 
-// Returns the grid with the largest step that rounds no loss.
+// Returns the grid with the largest step that rounds no loss that can happen.
 fn exact_grid(losses: [Loss], funds: Funds) -> Grid {
   claim result.funds == funds and rounds_nothing(result.step, losses, funds)
 
   var step = 0
   for loss in losses {
-    if loss.amount < funds { step = step.gcd(loss.amount.units) }
+    if loss.rate > 0.0 and loss.amount < funds { step = step.gcd(loss.amount.units) }
   }
 
   Grid(funds, if step == 0 { funds.units } else { step })
