@@ -99,6 +99,13 @@ test "a bracket that's decided but wide is still refined" {
   expect refine(near_thirds, 1_000_000, 0.5, 1_000_000).step == 2000
 }
 
+test "refining stops once the bounds are as close as nine places allow" {
+  losses = [Loss { amount: 333_320, rate: 1e-4 }, Loss { amount: 0.01, rate: 1e-9 }]
+  expect refine(losses, 1_000_000, each(0, 0.00000005), 100_000).bracket
+    == Bracket { low: 0, high: 0.000000001 }
+  expect Panjer.annual_totals.calls.size == 2
+}
+
 test "refining stops at the limit on cells, with the target undecided" {
   estimate = refine(near_thirds, 1_000_000, 0.005, 49_999)
   expect estimate
