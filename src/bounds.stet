@@ -149,6 +149,11 @@ pub fn refine(
       or rounds_nothing(result.step, old losses, funds)
   }
 
+  // It never spends time on another grid after one whose bounds were as close as they can be.
+  claim before bracket_on(_, _) {
+    every bracket_on returned tried { tried.high.units - tried.low.units > 1 }
+  }
+
   claim before Panjer.annual_totals(_, size, _) { size <= max_cells }
 
   losses.sort_by_int(loss => loss.amount.units)
