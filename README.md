@@ -57,8 +57,9 @@ total on the grid, and all the rest counts as exhaustion. Floating-point error i
 on the assumption that `exp` is as accurate as the GNU C library documents.
 
 The grid starts at up to 1,000 cells, and is refined until the target is decided and the bracket is no
-wider than 1% of its upper end or of the target. Refining also stops when no loss needs rounding, or at
-`--max-cells`, which is 100,000 by default and at most 10,000,000.
+wider than 1% of its upper end or of the target. Refining also stops when no loss needs rounding, when
+the bounds are only 0.000000001 apart, or at `--max-cells`, which is 100,000 by default and at most
+10,000,000.
 
 A catalog of a million floods and five offers typically takes under a second. Time grows with the cells
 times the number of different rounded losses, so an offer very close to the target can take half a
@@ -87,8 +88,9 @@ bounds is only tested.**
   total is never on the wrong side of a plain floating-point sum. That this also encloses the exact sum
   is only tested.
 - **Refining.** The bounds are the tightest that any grid tried gave, and the C code never gets more
-  cells than the limit. A target is left undecided only at the step that's chosen for that limit, or at
-  one that rounds no loss. That the chosen step is the finest round one that fits is only tested.
+  cells than the limit. A target is left undecided only at the step that's chosen for that limit, at
+  one that rounds no loss that can happen, or with bounds 0.000000001 apart. No grid is tried after one
+  whose bounds are that close. That the chosen step is the finest round one that fits is only tested.
 - **The verdict.** A row says "passes" exactly when its pessimistic bound meets the target. The chosen
   offer passes, no offer that passes has a lower premium, and one is chosen if any passes. An offer
   whose premium takes all the reserves is never chosen. Once the report is written, the exit code is 0

@@ -92,6 +92,9 @@ fn bracket_on(losses: [Loss], grid: Grid) -> Bracket {
 // A bracket is settled once it decides the target, and is narrow enough to be worth quoting: its
 // width is at most 1% of its upper end or of the target.
 fn Bracket.is_settled(self, target: Chance) -> Bool {
+  // If there's any risk, rounding outward keeps the bounds at least this far apart on every grid.
+  if @high - @low <= 0.000000001 { return true }
+
   @verdict(target) is not :undecided and (@high - @low) * 100 <= max(@high, target)
 }
 
@@ -147,6 +150,7 @@ pub fn refine(
   claim if result.bracket.low <= target < result.bracket.high {
     result.step == Grid.with_round_step(funds, max_cells).step
       or rounds_nothing(result.step, old losses, funds)
+      or result.bracket.high.units - result.bracket.low.units == 1
   }
 
   // It never spends time on another grid after one whose bounds were as close as they can be.
@@ -170,6 +174,7 @@ pub fn refine(
     }
 
     invariant 1 <= cells <= max_cells
+    invariant bracket.high.units - bracket.low.units > 1
 
     is_exact = exact.cells <= cells
     grid = if is_exact { exact } else { Grid.with_round_step(funds, cells) }

@@ -106,6 +106,17 @@ test "refining stops once the bounds are as close as nine places allow" {
   expect Panjer.annual_totals.calls.size == 2
 }
 
+test "no grid brings the bounds on a risk closer than the last decimal place" (
+  floods: Floods,
+  funds: SmallAmount,
+  step: SmallAmount,
+) {
+  risk = Loss { amount: 0.01, rate: each(5e-324, 1e-9, 1e12) }
+  losses = (losses_of(floods) + [risk]).sorted_by(loss => loss.amount)
+  bracket = bracket_on(losses, Grid(Funds.units(funds), step))
+  expect bracket.high - bracket.low >= 0.000000001
+}
+
 test "refining stops at the limit on cells, with the target undecided" {
   estimate = refine(near_thirds, 1_000_000, 0.005, 49_999)
   expect estimate
@@ -128,18 +139,18 @@ test "refined brackets hold the model's chance" (
 }
 
 test "a finer grid's looser bound doesn't replace a coarser grid's" {
-  // Steps of 5 cents don't round these floods, and steps of 2 cents do. Rounded down by a cent,
-  // three no longer reach 30.15, and rounded up by one, they reach 30.18. The chance of three or
-  // more is 0.01438767796..., and of four or more 0.00175162255...
-  losses = [Loss { amount: 10.05, rate: 0.5 }, Loss { amount: 0.01, rate: 1e-15 }]
-  (cents, bracket) = each(
-    (3015, Bracket { low: 0.014387677, high: 0.014387678 }),
-    (3018, Bracket { low: 0.001751622, high: 0.001751623 }),
+  // Steps of 5 cents don't round floods of 10.05, and steps of 2 cents do. Rounded down by a cent,
+  // three no longer reach 30.15, and rounded up by one, they reach 30.18. A rare flood that's a
+  // cent short of the funds keeps the first grid from settling it. The bounds are from Poisson's
+  // formula.
+  (cents, high_on_finer, bracket): (Int, Chance, Bracket) = each(
+    (3015, 0.014388058, Bracket { low: 0.014388057, high: 0.014388058 }),
+    (3018, 0.014388664, Bracket { low: 0.001752014, high: 0.001752621 }),
   )
   funds = Funds.units(cents)
-  expect bracket_on(losses.reversed(), Grid(funds, 2))
-    == Bracket { low: 0.001751622, high: 0.014387678 }
-  expect refine(losses, funds, bracket.low, 2000) == Estimate { bracket, step: 2 }
+  losses = [Loss { amount: 10.05, rate: 0.5 }, Loss { amount: funds - 0.01, rate: 1e-6 }]
+  expect bracket_on(losses, Grid(funds, 2)) == Bracket { low: 0.001752014, high: high_on_finer }
+  expect refine(losses.reversed(), funds, bracket.low, 2000) == Estimate { bracket, step: 2 }
 }
 
 // A flood of which `count` come to about the funds, so that rounding can decide a year.
@@ -185,7 +196,8 @@ test "over several grids, the bracket holds the model's chance and is the tighte
 
   sizes = Panjer.annual_totals.calls[earlier_calls..].map(call => call.args.cells)
   steps = [100, 50, 20, 10, 5, 2, 1].filter(step => sizes.has(funds.ceil_div(step)))
-  expect steps.size >= 2 and sizes.size == 2 * steps.size and steps.last() == estimate.step
+  expect (steps.size >= 2) == (first.high - first.low > 0.000000001)
+  expect sizes.size == 2 * steps.size and steps.last() == estimate.step
   expect sizes.all(size => size <= max_cells)
 
   var low = 0.0, high = 1.0

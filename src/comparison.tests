@@ -145,7 +145,7 @@ test "an offer that takes several grids holds the model's chance, and passes onl
 
   comparison = large.compare(offers, max_cells)
   refined = comparison.offers[0]
-  expect refined.step != first.step
+  expect (refined.step != first.step) == (high - low > 1)
   expect F64(refined.bracket.low) <= exact + model_error
   expect exact - model_error <= F64(refined.bracket.high)
   if comparison.cheapest is not none { expect exact - model_error <= F64(large.target) }
