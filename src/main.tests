@@ -57,6 +57,19 @@ test "a rate too small for a float still keeps an offer from meeting a target of
   })
 }
 
+test "more cells aren't suggested for an offer that they can't make pass" with scenarios {
+  with_tool(() => {
+    expect not run_command("floods offers --reserves 1000 --target 0").stdout
+      .contains("--max-cells")
+
+    // With Thin, this flood's chance is 0.005 to 16 places, and the grid already rounds nothing.
+    write_file("floods", "rate,cost\n0.005012541823544282,1000\n")
+    expect run_command("floods offers --reserves 1000 --target 0.005").stdout.ends_with(
+      "\n\"Thin\" is undecided, and could be the cheapest. No --max-cells can decide it.\n"
+    )
+  })
+}
+
 test "--max-cells limits the grid" with scenarios {
   with_tool(() => {
     run = run_command("{usual} --max-cells 1")
