@@ -51,3 +51,35 @@ test "an offer's name can't forge a line of the report" {
   text = render(pool, Comparison { uncovered: bare, offers: [forged], cheapest: forged })
   expect text.count("\n") == 9 and not text.contains("\u{1b}") and not text.contains("\u{202e}")
 }
+
+// Floods as pairs of cents and hundredths of a yearly rate.
+type Floods = List<(u8, u8)> where it.size <= 3
+type Thousandths = Int where 0 <= it <= 999
+type SmallAmount = Int where 1 <= it <= 400
+
+test "the report only holds out hope of an offer that could still pass, or still be refined" (
+  floods: Floods,
+  cents: SmallAmount,
+  thousandths: Thousandths,
+  max_cells: SmallAmount,
+) {
+  // The last flood's chance alone is as near the target as a float can put it.
+  reserves = Money.units(cents)
+  var catalog =
+    floods.map(((cost, rate)) => Flood { rate: F64(rate) / 100.0, cost: Money.units(cost) })
+  catalog.push(Flood { rate: max(-(1.0 - F64(thousandths) / 1000.0).ln(), 1e-12), cost: reserves })
+  pool = Pool { catalog, reserves, target: Chance.units(thousandths * 1_000_000) }
+
+  offers = [Offer { name: "A", contract: no_cover }]
+  comparison = pool.compare(offers, each(1, max_cells))
+  found = comparison.offers[0]
+  finest = pool.compare(offers, 10_000_000).offers[0]
+
+  text = render(pool, comparison)
+  could_pass = found.bracket.low < pool.target < found.bracket.high
+  expect text.contains("could be the cheapest") == could_pass
+  expect text.contains("A higher --max-cells") == (could_pass and finest.step != found.step)
+  if comparison.cheapest is none and finest.bracket.high <= pool.target {
+    expect text.contains("A higher --max-cells")
+  }
+}
