@@ -25,7 +25,9 @@
   then the earlier one.
 - The "(no cover)" row is for comparison, and isn't an offer. If it passes, the report says so, but the
   choice and the exit code still go by the offers alone.
-- The report points out each undecided offer that could be the cheapest.
+- The report points out each undecided offer that could be the cheapest, and says whether a higher
+  `--max-cells` may decide it. One whose optimistic bound equals the target can never pass, and isn't
+  pointed out.
 - Chances have nine decimal places, and bounds are rounded outward to those. So any risk at all, however
   small, keeps an offer from meeting a target of 0.
 - A positive rate that's too small for a float, such as 1e-400, counts as the smallest float, not as 0.

@@ -1,6 +1,6 @@
 // Brackets the chance that a year's losses exhaust the pool's funds.
 import ./amounts { Chance }
-import ./grid { CellCount, Cents, Funds, Grid, Outlook }
+import ./grid { CellCount, Cents, Funds, Grid, Outlook, most_cells }
 import ./merging { Loss, arrivals, is_in_order, stands_for }
 import ./panjer { Mass, Panjer, Side, certain }
 
@@ -116,10 +116,16 @@ fn exact_grid(losses: [Loss], funds: Funds) -> Grid {
   Grid(funds, if step == 0 { funds.units } else { step })
 }
 
+// Returns the exact grid if it fits in `cells`, and otherwise the finest round one that does.
+fn grid_within(cells: CellCount, exact: Grid) -> Grid {
+  if exact.cells <= cells { exact } else { Grid.with_round_step(exact.funds, cells) }
+}
+
 const first_cells = 1000
 
-// A bracket, and the step of the last grid that was tried for it.
-pub data Estimate { bracket: Bracket, step: Cents }
+// A bracket, the step of the last grid that was tried for it, and whether that's as fine a grid as
+// any limit on cells would give.
+pub data Estimate { bracket: Bracket, step: Cents, is_finest: Bool }
 
 // Whether `chance` is such a bound for all of these losses, on a grid that was made for these
 // funds.
@@ -176,8 +182,7 @@ pub fn refine(
     invariant 1 <= cells <= max_cells
     invariant bracket.high.units - bracket.low.units > 1
 
-    is_exact = exact.cells <= cells
-    grid = if is_exact { exact } else { Grid.with_round_step(funds, cells) }
+    grid = grid_within(cells, exact)
     if grid.step != last_step {
       // Every grid's bounds are true, and a finer grid's aren't always the tighter ones.
       next = bracket_on(losses, grid)
@@ -185,8 +190,9 @@ pub fn refine(
       last_step = grid.step
     }
 
-    if bracket.is_settled(target) or is_exact or cells == max_cells {
-      return Estimate { bracket, step: grid.step }
+    if bracket.is_settled(target) or exact.cells <= cells or cells == max_cells {
+      is_finest = grid.step == grid_within(most_cells, exact).step
+      return Estimate { bracket, step: grid.step, is_finest }
     }
 
     cells = min(cells * 2, max_cells)

@@ -78,14 +78,22 @@ const near_thirds: List<Loss> = [
 
 test "a grid that rounds nothing is used if it fits" {
   // The chance of four or more is 0.00175162255...
-  expect refine(thirds, 1_000_000, 0.005, 100_000)
-    == Estimate { bracket: Bracket { low: 0.001751622, high: 0.001751623 }, step: 33_333_333 }
+  expect refine(thirds, 1_000_000, 0.005, 100_000) == Estimate {
+    bracket: Bracket { low: 0.001751622, high: 0.001751623 },
+    step: 33_333_333,
+    is_finest: true,
+  }
+
   expect Panjer.annual_totals.calls.size == 2
 }
 
 test "a flood that never happens doesn't keep the grid from being exact" {
   expect refine(thirds + [Loss { amount: 0.01, rate: 0.0 }], 1_000_000, 0.005, 100_000)
-    == Estimate { bracket: Bracket { low: 0.001751622, high: 0.001751623 }, step: 33_333_333 }
+    == Estimate {
+      bracket: Bracket { low: 0.001751622, high: 0.001751623 },
+      step: 33_333_333,
+      is_finest: true,
+    }
 }
 
 test "the grid is refined until the target is decided, and no further" {
@@ -119,8 +127,11 @@ test "no grid brings the bounds on a risk closer than the last decimal place" (
 
 test "refining stops at the limit on cells, with the target undecided" {
   estimate = refine(near_thirds, 1_000_000, 0.005, 49_999)
-  expect estimate
-    == Estimate { bracket: Bracket { low: 0.001751622, high: 0.014387678 }, step: 5000 }
+  expect estimate == Estimate {
+    bracket: Bracket { low: 0.001751622, high: 0.014387678 },
+    step: 5000,
+    is_finest: false,
+  }
 }
 
 test "refined brackets hold the model's chance" (
@@ -150,7 +161,8 @@ test "a finer grid's looser bound doesn't replace a coarser grid's" {
   funds = Funds.units(cents)
   losses = [Loss { amount: 10.05, rate: 0.5 }, Loss { amount: funds - 0.01, rate: 1e-6 }]
   expect bracket_on(losses, Grid(funds, 2)) == Bracket { low: 0.001752014, high: high_on_finer }
-  expect refine(losses.reversed(), funds, bracket.low, 2000) == Estimate { bracket, step: 2 }
+  expect refine(losses.reversed(), funds, bracket.low, 2000)
+    == Estimate { bracket, step: 2, is_finest: false }
 }
 
 // A flood of which `count` come to about the funds, so that rounding can decide a year.

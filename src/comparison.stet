@@ -15,7 +15,8 @@ pub data Offer { name: Text, contract: Contract }
 pub data Pool { catalog: List<Flood>, reserves: Money, target: Chance }
 
 // `step` is none if the premium alone exhausts the reserves, so that no grid was needed.
-pub data Assessment { offer: Offer, bracket: Bracket, step: Cents? }
+// `is_finest` says that no higher limit on cells would give a finer grid.
+pub data Assessment { offer: Offer, bracket: Bracket, step: Cents?, is_finest: Bool }
 
 // The name of the row for the pool alone.
 pub const no_cover_name = "(no cover)"
@@ -56,11 +57,20 @@ fn Pool.assess(self, offer: Offer, max_cells: CellCount) -> Assessment {
   claim @is_bracket_for(offer.contract, result.bracket)
   claim if offer.contract.premium >= @reserves { result.bracket.low == 1 }
 
-  funds = Funds.of(@reserves - offer.contract.premium)
-    else return Assessment { offer, bracket: Bracket { low: 1, high: 1 }, step: none }
+  funds = Funds.of(@reserves - offer.contract.premium) else return Assessment {
+    offer,
+    bracket: Bracket { low: 1, high: 1 },
+    step: none,
+    is_finest: true,
+  }
 
   estimate = bounds.refine(@retained_losses(offer.contract), funds, @target, max_cells)
-  Assessment { offer, bracket: estimate.bracket, step: estimate.step }
+  Assessment {
+    offer,
+    bracket: estimate.bracket,
+    step: estimate.step,
+    is_finest: estimate.is_finest,
+  }
 }
 
 // Between equal premiums, it takes the lower pessimistic bound, and then the earlier offer.

@@ -10,6 +10,9 @@ pub type Funds = Money where it > 0
 pub type Cents = Int where it >= 1
 pub type CellCount = Int where it >= 1
 
+// The highest limit that a user may set. Such a grid takes a few hundred megabytes.
+pub const most_cells = 10_000_000
+
 // Cell k stands for an annual total of k steps. The cells are exactly the totals that the pool
 // survives, so the grid ends where the funds run out.
 pub type Grid { pub readonly funds: Funds, pub readonly step: Cents, pub readonly cells: CellCount }

@@ -7,6 +7,7 @@ import io
 import system
 import ./amounts { Chance, Money, SignedMoney, has_extra_places }
 import ./comparison { Pool }
+import ./grid { most_cells }
 import ./inputs
 import ./report
 
@@ -29,8 +30,7 @@ Reserves is FromText {
 // A target of 1 would pass anything, and was probably meant as 1%.
 type Target = Chance where it < 1, "must be below 1, as in 0.005 for one year in 200"
 
-// The largest grid takes a few hundred megabytes.
-type MaxCells = Int where 1 <= it <= 10_000_000
+type MaxCells = Int where 1 <= it <= most_cells
 
 // Finds the cheapest reinsurance offer that keeps a flood pool within its safety target.
 data Options {

@@ -39,10 +39,7 @@ test "the report names the cheapest offer that passes" with scenarios {
 test "it exits with 1 if no offer passes" with scenarios {
   with_tool(() => {
     run = run_command("floods offers --reserves 1000 --target 0")
-    expect run.exit_code == 1
-      and run.stdout.ends_with(
-        "\nNo offer passes.\n\"Dear\" is undecided, and could be the cheapest. A higher --max-cells may decide it.\n"
-      )
+    expect run.exit_code == 1 and run.stdout.ends_with("  fails\n\nNo offer passes.\n")
 
     broke = run_command("floods offers --reserves 0 --target 0.999")
     expect broke.exit_code == 1 and broke.stdout.ends_with("-  fails\n\nNo offer passes.\n")

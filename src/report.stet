@@ -34,7 +34,8 @@ fn quoted_name(assessment: Assessment) -> Text {
 
 // Whether deciding this offer could change which one is cheapest.
 fn could_be_cheapest(assessment: Assessment, cheapest: Assessment?, target: Chance) -> Bool {
-  if assessment.bracket.verdict(target) is not :undecided { return false }
+  // A risk is always above its optimistic bound, so it can't meet a target that equals that bound.
+  if not (assessment.bracket.low < target < assessment.bracket.high) { return false }
   chosen = cheapest else return true
   assessment.offer.contract.premium < chosen.offer.contract.premium
 }
@@ -55,7 +56,13 @@ fn conclusion(comparison: Comparison, target: Chance) -> Text {
   for offer in comparison.offers {
     if could_be_cheapest(offer, comparison.cheapest, target) {
       text.add("{quoted_name(offer)} is undecided, and could be the cheapest. ")
-      text.add("A higher --max-cells may decide it.\n")
+      text.add(
+        if offer.is_finest {
+          "No --max-cells can decide it.\n"
+        } else {
+          "A higher --max-cells may decide it.\n"
+        }
+      )
     }
   }
 

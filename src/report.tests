@@ -4,12 +4,12 @@ import ./contract { Contract, no_cover }
 
 fn assessed(take name: Text, premium: Money, low: Chance, high: Chance) -> Assessment {
   offer = Offer { name, contract: Contract { ..no_cover, premium } }
-  Assessment { offer, bracket: Bracket { low, high }, step: 250_000 }
+  Assessment { offer, bracket: Bracket { low, high }, step: 250_000, is_finest: false }
 }
 
 const bare = assessed("(no cover)", 0, 0.02, 0.03)
 const safe = assessed("Safe", 1200, 0.004, 0.005)
-const close = assessed("Close", 900, 0.005, 0.005000001)
+const close = assessed("Close", 900, 0.004999999, 0.005000001)
 
 test "the report has a row for each offer, and names the choice" {
   pool = Pool { catalog: [Flood { rate: 0.1, cost: 1 }], reserves: 1_000_000, target: 0.005 }
@@ -22,7 +22,7 @@ test "the report has a row for each offer, and names the choice" {
 
     Offer            Premium   Optimistic  Pessimistic  Grid step  Verdict
     (no cover)          0.00  0.020000000  0.030000000   2,500.00  fails
-    Close             900.00  0.005000000  0.005000001   2,500.00  undecided
+    Close             900.00  0.004999999  0.005000001   2,500.00  undecided
     Safe            1,200.00  0.004000000  0.005000000   2,500.00  passes
     Ruinous     1,000,000.00  1.000000000  1.000000000          -  fails
 
@@ -38,6 +38,12 @@ test "an undecided offer is only pointed out if it could be the cheapest" {
     == "The cheapest offer that passes is \"Safe\", at 1,200.00.\n"
   expect conclusion(Comparison { uncovered: bare, offers: [dear], cheapest: none }, 0.005)
     .starts_with("No offer passes.\n\"Dear\" is undecided")
+}
+
+test "an offer whose optimistic bound is the target can't be the cheapest" {
+  hopeless = assessed("Hopeless", 1, 0.005, each(0.005000001, 0.006))
+  expect conclusion(Comparison { uncovered: bare, offers: [hopeless], cheapest: none }, 0.005)
+    == "No offer passes.\n"
 }
 
 test "a pool that needs no cover is told so" {
@@ -63,11 +69,12 @@ test "the report only holds out hope of an offer that could still pass, or still
   thousandths: Thousandths,
   max_cells: SmallAmount,
 ) {
-  // The last flood's chance alone is as near the target as a float can put it.
+  // The last flood's chance alone is as near the target as a float can put it, or about half that.
   reserves = Money.units(cents)
   var catalog =
     floods.map(((cost, rate)) => Flood { rate: F64(rate) / 100.0, cost: Money.units(cost) })
-  catalog.push(Flood { rate: max(-(1.0 - F64(thousandths) / 1000.0).ln(), 1e-12), cost: reserves })
+  rate_at_target = max(-(1.0 - F64(thousandths) / 1000.0).ln(), 1e-12)
+  catalog.push(Flood { rate: rate_at_target * each(1.0, 0.5), cost: reserves })
   pool = Pool { catalog, reserves, target: Chance.units(thousandths * 1_000_000) }
 
   offers = [Offer { name: "A", contract: no_cover }]

@@ -22,3 +22,10 @@ expect_exit 1 --reserves 1000000 --target 0.005
 grep -qx 'No offer passes.' out
 
 expect_exit 2 --reserves 8000000 --target 5
+
+# Only a grid of 800 million cells would show that the pool survives three of the first flood.
+printf 'rate,cost\n0.5,2666666.66\n1e-9,0.01\n' > floods.csv
+printf 'name,premium,retention,limit,share\nBare,0,0,0,0\n' > offers.csv
+"$PROGRAM" floods.csv offers.csv --reserves 8000000 --target 0.005 --max-cells 10000000 > out \
+  || [ $? = 1 ]
+grep -qx '"Bare" is undecided, and could be the cheapest. No --max-cells can decide it.' out
