@@ -87,12 +87,14 @@ bounds is only tested.**
   and each sum is moved one float up for the pessimistic bound, and one down for the optimistic, so the
   total is never on the wrong side of a plain floating-point sum. That this also encloses the exact sum
   is only tested.
-- **Refining.** The bounds are the tightest that any grid tried gave, and the C code never gets more
-  cells than the limit. A target is left undecided only at the step that's chosen for that limit, at
-  one that rounds no loss that can happen, or with bounds 0.000000001 apart. No grid is tried after one
-  whose bounds are that close. That the chosen step is the finest round one that fits is only tested.
+- **Refining.** Each offer is refined for the pool's target. Its bounds are the tightest that any grid
+  tried gave, and the C code never gets more cells than the limit. A target is left undecided only at
+  the finest step of 1, 2 or 5 times a power of ten that fits that limit, at a step that rounds no loss
+  that can happen, or with bounds 0.000000001 apart. No grid is tried after one whose bounds are that
+  close.
 - **The verdict.** A row says "passes" exactly when its pessimistic bound meets the target. The chosen
-  offer passes, no offer that passes has a lower premium, and one is chosen if any passes. An offer
+  offer passes, no offer that passes has a lower premium, and one is chosen if any passes. No offer at
+  the same premium has a lower pessimistic bound. An offer
   whose premium takes all the reserves is never chosen. Once the report is written, the exit code is 0
   if an offer passes for the reserves and the target that were given, and otherwise 1.
 
@@ -108,6 +110,6 @@ those that it rounded down add up to at most 1, and the bounds from all the grid
 - **The whole bracket.** It's compared with a slow model on generated pools of up to five floods. Some
   take one grid, and others are made to take several, of up to 20,000 cells. The built program is
   compared with 60-digit closed forms, on inputs of up to a million floods and ten million cells.
-- **The rest:** reading the options and files and handing them on, breaking ties, that refining ends
+- **The rest:** reading the options and files and handing them on, taking the earlier of two equal offers, that refining ends
   and narrows a decided bracket to 1%, and the report apart from each row's pessimistic bound and
   whether it says "passes".

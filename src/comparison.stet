@@ -56,6 +56,7 @@ fn Pool.assess(self, offer: Offer, max_cells: CellCount) -> Assessment {
   claim result.offer == offer
   claim @is_bracket_for(offer.contract, result.bracket)
   claim if offer.contract.premium >= @reserves { result.bracket.low == 1 }
+  claim every bounds.refine returned estimate { result.bracket == estimate.bracket }
 
   funds = Funds.of(@reserves - offer.contract.premium) else return Assessment {
     offer,
@@ -92,6 +93,9 @@ pub fn Pool.compare(self, offers: [Offer], max_cells: CellCount) -> Comparison {
     result.uncovered.bracket,
   )
 
+  // Each is refined for the pool's own target, and as far as the limit that was given.
+  claim before bounds.refine(_, _, target, limit) { target == @target and limit == max_cells }
+
   // The choice is one of them, and its pessimistic bound meets the target.
   claim if result.cheapest is some(chosen) {
     result.offers.has(chosen) and chosen.bracket.high <= @target
@@ -102,6 +106,15 @@ pub fn Pool.compare(self, offers: [Offer], max_cells: CellCount) -> Comparison {
     if other.bracket.high <= @target {
       result.cheapest is some(chosen)
         and chosen.offer.contract.premium <= other.offer.contract.premium
+    }
+  }
+
+  // No offer at the same price has a lower pessimistic bound.
+  claim if result.cheapest is some(chosen) {
+    every other in result.offers {
+      if other.offer.contract.premium == chosen.offer.contract.premium {
+        chosen.bracket.high <= other.bracket.high
+      }
     }
   }
 

@@ -29,12 +29,29 @@ pub fn Grid.new(funds: Funds, step: Cents) -> Grid {
 pub fn Grid.with_round_step(funds: Funds, max_cells: CellCount) -> Grid {
   claim result.funds == funds and result.cells <= max_cells
 
+  // No finer round step would fit.
+  claim every finer in round_steps {
+    if finer < result.step { finer * max_cells < funds.units }
+  }
+
   least_step = funds.units.ceil_div(max_cells)
   step = round_steps.first_where(step => step >= least_step) else least_step
+  prove every j in 0..round_steps.size {
+    every i in 0..j { round_steps[i] < round_steps[j] }
+  }
+
+  prove every finer in round_steps {
+    if finer < step { finer < least_step }
+  }
+
   Grid(funds, step)
 }
 
 const round_steps: List<Cents> = List.filled_by(3 * 19, i => [1, 2, 5][i % 3] * 10.pow(i / 3))
+
+// They are 1, 2 and 5 times each power of ten that an Int holds.
+claim round_steps[..3] == [1, 2, 5] and round_steps.last() == 5_000_000_000_000_000_000
+claim every i in 3..round_steps.size { round_steps[i] == 10 * round_steps[i - 3] }
 
 // Returns how many cells a loss adds to the year's total. `@cells` means that it goes off the end.
 pub fn Grid.jump(self, loss: Money, outlook: Outlook) -> Int {
