@@ -94,9 +94,11 @@ bounds is only tested.**
   close.
 - **The verdict.** A row says "passes" exactly when its pessimistic bound meets the target. The chosen
   offer passes, no offer that passes has a lower premium, and one is chosen if any passes. No offer at
-  the same premium has a lower pessimistic bound. An offer
-  whose premium takes all the reserves is never chosen. Once the report is written, the exit code is 0
-  if an offer passes for the reserves and the target that were given, and otherwise 1.
+  the same premium has a lower pessimistic bound. An offer whose premium takes all the reserves is never
+  chosen.
+- **The command.** Every flood and offer that was read is compared, for the reserves, target and limit
+  that were given, and the report is made from that comparison. Once it's written, the exit code is 0 if
+  an offer passes, and otherwise 1. A bad file or a lost report never gives either code.
 
 ### Checked at run time
 The program stops with no report unless the C code returns one probability from 0 to 1 for each cell,
@@ -110,6 +112,7 @@ those that it rounded down add up to at most 1, and the bounds from all the grid
 - **The whole bracket.** It's compared with a slow model on generated pools of up to five floods. Some
   take one grid, and others are made to take several, of up to 20,000 cells. The built program is
   compared with 60-digit closed forms, on inputs of up to a million floods and ten million cells.
-- **The rest:** reading the options and files and handing them on, taking the earlier of two equal offers, that refining ends
-  and narrows a decided bracket to 1%, and the report apart from each row's pessimistic bound and
-  whether it says "passes".
+- **The rest:** reading the options and files, taking the earlier of two equal offers, that refining
+  ends and narrows a decided bracket to 1%, and that no grid could bring the bounds on a risk closer
+  than 0.000000001. So is the report's text, apart from a row's pessimistic bound and whether it says
+  "passes". That includes the line that names the chosen offer, and the advice on `--max-cells`.

@@ -78,6 +78,24 @@ fn run(options: Options) -> Exit {
         == if found.offers.any(offer => offer.bracket.high <= options.target) { 0 } else { 1 }
   }
 
+  // The comparison is of all that was read from the two files, with the limit that was given.
+  claim before Pool.compare(judged, listed, limit) {
+    limit == options.max_cells
+      and (last inputs.read_catalog returned floods and identical(judged.catalog, floods))
+      and (last inputs.read_offers returned parsed and listed == parsed)
+  }
+
+  // The report is of that comparison, and a run that fails never exits as if it had an answer.
+  claim before report.render(shown, results) {
+    last Pool.compare(judged, _, _) returned found and identical(shown, judged) and results == found
+  }
+
+  claim if succeeds {
+    last report.render returned text and io.write_stdout(text.bytes) returned _
+  }
+
+  claim if fails { fails Failure { exit: :bad_input | :output_lost, .. } }
+
   catalog = read_table(options.catalog, inputs.read_catalog)
   offers = read_table(options.offers, inputs.read_offers)
   pool = Pool { catalog, reserves: options.reserves.amount, target: options.target }
@@ -92,6 +110,7 @@ fn run(options: Options) -> Exit {
 
 fn main() -> u8 {
   claim every run returned outcome { result == outcome.code }
+  claim if result <= 1 { run returned _ }
 
   options = cli.read<Options>("floodpool") catch e { return cli.report(e) }
   exit = run(options) catch failure {

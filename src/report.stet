@@ -70,6 +70,10 @@ fn conclusion(comparison: Comparison, target: Chance) -> Text {
 }
 
 pub fn render(pool: Pool, comparison: Comparison) -> Text {
+  // Every row's verdict, and the conclusion, go by the pool's own target.
+  claim before row(_, target) { target == pool.target }
+  claim before conclusion(concluded, target) { concluded == comparison and target == pool.target }
+
   var rows: List<List<Text>> = [
     ["Offer", "Premium", "Optimistic", "Pessimistic", "Grid step", "Verdict"],
   ]
