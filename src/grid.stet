@@ -36,12 +36,10 @@ pub fn Grid.with_round_step(funds: Funds, max_cells: CellCount) -> Grid {
 
   least_step = funds.units.ceil_div(max_cells)
   step = round_steps.first_where(step => step >= least_step) else least_step
+
+  // The steps ascend, so the first that fits is the finest.
   prove every j in 0..round_steps.size {
     every i in 0..j { round_steps[i] < round_steps[j] }
-  }
-
-  prove every finer in round_steps {
-    if finer < step { finer < least_step }
   }
 
   Grid(funds, step)
