@@ -9,7 +9,12 @@
   every flood separately, however many there are in the year. A yearly cap or a reinstatement premium
   can't be described, and an offers file with a column for one is refused.
 - **What does "cheapest" mean?** Here it's the lowest premium, not the premium less expected
-  recoveries.
+  recoveries. It matters: in the example, the other reading would choose "Half share".
+- **Should a pool that passes with no cover still be told which offer to buy?** It is here, with a line
+  that says it needs none. If no offer passes, the exit code is 1 all the same.
+- **Should the catalog refuse other columns, as the offers do?** It allows them, so under the header
+  `rate,cost,note`, the row `0.01,250,000` is valid CSV for a cost of 250 with the note "000". With no
+  spare column, that row is refused.
 
 ## Rules that must always hold
 1. For each flood, what the pool retains and what the reinsurer pays add exactly to its cost, and the
