@@ -98,7 +98,7 @@ bounds is only tested.**
   chosen.
 - **The command.** Every flood and offer that was read is compared, for the reserves, target and limit
   that were given, and the report is made from that comparison. Once it's written, the exit code is 0 if
-  an offer passes, and otherwise 1. A bad file or a lost report never gives either code.
+  an offer passes, and otherwise 1. A refused file or a lost report never gives either code.
 
 ### Checked at run time
 The program stops with no report unless the C code returns one probability from 0 to 1 for each cell,
