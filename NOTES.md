@@ -1,17 +1,6 @@
 # Notes
 
 ## Open questions about the spec
-- **Is the premium paid out of the reserves?** The spec doesn't say. It is here, which is the safer
-  reading: an offer is judged on the reserves that are left after its premium.
-- **Are the reserves exhausted when losses exactly equal them?** They are here, which is also the
-  safer reading.
-- **What kind of contract is offered?** Each is taken to be an excess-of-loss layer that applies to
-  every flood separately, however many there are in the year. A yearly cap or a reinstatement premium
-  can't be described, and an offers file with a column for one is refused.
-- **What does "cheapest" mean?** Here it's the lowest premium, not the premium less expected
-  recoveries. It matters: in the example, the other reading would choose "Half share".
-- **Should a pool that passes with no cover still be told which offer to buy?** It is here, with a line
-  that says it needs none. If no offer passes, the exit code is 1 all the same.
 - **Should the catalog refuse other columns, as the offers do?** It allows them, so under the header
   `rate,cost,note`, the row `0.01,250,000` is valid CSV for a cost of 250 with the note "000". With no
   spare column, that row is refused.
@@ -24,12 +13,18 @@
 4. An offer passes only when its pessimistic bound meets the target.
 5. The offer that the report names passes, and no offer that passes is cheaper. If any offer passes,
    one is named.
+6. A catalog is either refused, or every one of its rows counts, at the rate and cost in its cells.
+7. The closing lines never call an offer, or the pool alone, safe unless its own row says "passes".
 
 ## Other rules
+- The premium is paid out of the reserves, and losses that equal what's left exhaust them.
+- "Cheapest" means the lowest premium, not the premium less expected recoveries.
+- A contract applies to each flood separately, however many there are in the year. An offers file with a
+  column for a yearly cap or a reinstatement is refused.
 - Between passing offers with the same premium, the one with the lower pessimistic bound is chosen, and
   then the earlier one.
-- The "(no cover)" row is for comparison, and isn't an offer. If it passes, the report says so, but the
-  choice and the exit code still go by the offers alone.
+- The "(no cover)" row is for comparison, and isn't an offer. A pool that passes with no cover is still
+  told the cheapest passing offer, and that it needs none. The exit code goes by the offers alone.
 - The report points out each undecided offer that could be the cheapest, and says whether a higher
   `--max-cells` may decide it. One whose optimistic bound equals the target can never pass, and isn't
   pointed out.
