@@ -97,6 +97,54 @@ test "an amount with a point between its thousands is refused" with scenarios {
   })
 }
 
+const thin_and_wide = header + "Thin,1000,90000,10000,1\nWide,5000,20000,300000,1\n"
+const larger_pool = "floods offers --reserves 100000 --target 0.005"
+
+test "a cost that may be split at its comma is refused" with scenarios {
+  (catalog, line) = each(
+    ("rate,cost,note\n0.01,250,000\n", 2),
+    ("cost,rate,note\n100,0.02,Don\n250,000,0.01\n", 3),
+    ("flood,rate,cost,note\nDon,0.02,100,\nOuse,0.5,75,minor\nDam,0.01, 9 , 500.50\n", 4),
+  )
+  with_tool(() => {
+    write_file("floods", catalog)
+    write_file("offers", thin_and_wide)
+    expect run_command(larger_pool) == refused(
+      "floods: cost: may be split at a comma, on line {line} (write the cost without a comma, "
+        + "or with its cents, as in 250.00, if it's right as it stands)"
+    )
+  })
+}
+
+test "other numbers may follow a cost" with scenarios {
+  (catalog, count) = each(
+    (
+      "rate,cost,gauge\n0.01,250000,101\n0.5,250.00,102\n0.5,250,1030\n0.5,500,12\n"
+        + "0.5,750,104 north\n0.5,1000,105\n",
+      6,
+    ),
+    ("flood,cost,rate\nPuddles,250,100\nDam,250000,0.01\n", 2),
+  )
+  report = """
+    Catalog:  {count} floods
+    Reserves: 100,000.00
+    Target:   at most a 0.005000000 chance of exhausting the reserves in a year
+
+    Offer        Premium   Optimistic  Pessimistic  Grid step  Verdict
+    (no cover)      0.00  0.009950166  0.009950167     250.00  fails
+    Thin        1,000.00  0.009950166  0.009950167     250.00  fails
+    Wide        5,000.00  0.000000000  0.000000001     250.00  passes
+
+    The cheapest offer that passes is "Wide", at 5,000.00.
+
+    """
+  with_tool(() => {
+    write_file("floods", catalog)
+    write_file("offers", thin_and_wide)
+    expect run_command(larger_pool) == CommandResult { stdout: report }
+  })
+}
+
 test "the reserves may have cents or an exponent" with scenarios {
   reserves = each("1234", "1234.00", "1.234e3")
   with_tool(() => {
