@@ -82,6 +82,89 @@ test "a thousands separator can't shift the cells" {
   expect read_catalog("rate,cost\n0.1,250,000\n") fails csv.ParseError { line: 2, .. }
 }
 
+// Returns the catalog's columns in every order, with up to two others, which may have no name.
+fn each_layout() -> List<Text> {
+  var columns: List<Text> = ["cost"]
+  others: List<Text> = each([], ["note"], [""], ["note", "river"])
+  for name in ["rate"] + others { columns.insert(each(0..=columns.size), name) }
+  columns
+}
+
+test "a cost with commas is read as what it means, or refused, whichever notes are left out" (
+  digits: u16,
+  cents: u8,
+) {
+  cost = Money.units(Int(digits) * each(100, 100_000) + Int(cents))
+  written = cost.text().with_commas().trim_suffix(".00")
+
+  columns = each_layout()
+  var row = columns.map(column => match column {
+    "rate" => "2"
+    "cost" => written
+    else => "7"
+  })
+
+  for _ in 0..each(0..=2) {
+    if columns[row.size - 1] is not ("rate" | "cost") { _ = row.pop() }
+  }
+
+  floods = read_catalog("{columns.join(",")}\n{row.join(",")}\n") catch _ {
+    expect written.has(',') or row.size < columns.size
+    return
+  }
+
+  expect floods == [Flood { rate: 2.0, cost }]
+}
+
+// Cells that are valid as a cost and as a rate, and which side of a thousands comma each could be.
+table Numeral   | written: Str | value: Money | could_lead: Bool | could_follow: Bool {
+  one_digit     | "9"          | 9            | true             | false
+  two_digits    | "75"         | 75           | true             | false
+  three_digits  | "250"        | 250          | true             | true
+  zeros         | "000"        | 0            | true             | true
+  padded        | " 500\t"     | 500          | true             | true
+  quoted        | `" 125 "`    | 125          | true             | true
+  four_digits   | "1030"       | 1030         | false            | false
+  signed        | "+25"        | 25           | false            | false
+  short_point   | "2.5"        | 2.5          | false            | false
+  one_place     | "500.5"      | 500.5        | false            | true
+  with_cents    | "250.00"     | 250          | false            | true
+  long_and_cent | "1000.01"    | 1000.01      | false            | false
+}
+
+test "a row is refused just when its cost and the next cell could be one number" {
+  columns = each_layout()
+  (cost, rest) = (each(Numeral.all), each(Numeral.all))
+  at = columns.find("cost") else panic("every layout has it")
+  row = List.filled_by(columns.size, i => if i == at {
+    cost.written
+  } else if i == at + 1 {
+    rest.written
+  } else {
+    "100.0"
+  })
+
+  text = "{columns.join(",")}\n\n{row.join(",")}\n"
+
+  has_room = columns[at..] != ["cost"] and columns[at..] != ["cost", "rate"]
+  if has_room and cost.could_lead and rest.could_follow {
+    expect catalog_error(text).starts_with("cost: may be split at a comma, on line 3 ")
+  } else {
+    rate = if columns.get(at + 1) == "rate" { F64(rest.value) } else { 100.0 }
+    expect read_catalog(text) == [Flood { rate, cost: cost.value }]
+  }
+}
+
+test "a note is only taken for the rest of a cost if it's all number" {
+  note = each("", "104 north", "abc", "1e3", "500.", "500.x", "500.5.5", ".500", "50.50", "-500")
+  expect read_catalog("rate,cost,note\n1,250,{note}\n") == [Flood { rate: 1.0, cost: 250 }]
+}
+
+test "a split cost is reported before any cell that it spoiled, and however many places it has" {
+  text = each("Cost ,note,rate,river\n250,000,Don,0.01\n", "rate,cost,note\n1,250,000.12345\n")
+  expect catalog_error(text).starts_with("cost: may be split at a comma, on line 2 ")
+}
+
 test "an offer with a bad term is refused" {
   (column, row) = each(
     ("name", " ,1,1,1,1"),
