@@ -1,9 +1,7 @@
 # Notes
 
 ## Open questions about the spec
-- **Should the catalog refuse other columns, as the offers do?** It allows them, so under the header
-  `rate,cost,note`, the row `0.01,250,000` is valid CSV for a cost of 250 with the note "000". With no
-  spare column, that row is refused.
+None.
 
 ## Rules that must always hold
 1. For each flood, what the pool retains and what the reinsurer pays add exactly to its cost, and the
@@ -38,6 +36,10 @@
 - Offers need names that look different in the report, and aren't blank or "(no cover)". Invisible
   characters, the kind of space and how an accent was typed make no difference. Case does, and so do
   like-looking letters from different alphabets.
+- The catalog may have other columns, in any place, subject to README.md's rule on a cost that may be
+  split at its comma. A column with no name counts as one.
+- A row that isn't valid CSV, or has more or fewer cells than the header, is refused for that, even if
+  its cost also looks split.
 - A flood that's listed twice is counted twice.
 - Column names may be in any order and any case, and spaces around a cell are ignored. An amount in a
   file is never rounded, and is refused if it has an exponent or a thousands separator.

@@ -49,6 +49,16 @@ Both are CSV with a header. Amounts are plain numbers with at most two decimal p
 For each flood, the reinsurer pays `share × min(max(cost − retention, 0), limit)`, rounded down to a
 cent. There is no yearly cap. The catalog may have other columns, and the offers may not.
 
+Under the header `rate,cost,note`, the row `0.01,250,000` could mean a cost of 250,000 with no note, or
+of 250 with the note "000". So a row is refused when all of these are true, ignoring spaces and quotes
+around cells:
+- The header has a column other than `rate` somewhere after `cost`.
+- The cost is just one to three digits.
+- The next cell is just three digits, or three digits, a point and more digits.
+
+Write the cost without a comma, or with its cents (250.00) if it's right as it stands. **Other stray
+commas, as in `0,01,250000`, can still be misread when a row leaves out a cell.**
+
 ## How it works
 Floods are taken to arrive independently, as Poisson processes. The pool's part of each is rounded
 down, and then up, onto a grid that ends where the reserves less the premium run out. Panjer's

@@ -53,6 +53,34 @@ fn refuse_extra_places(reader: csv.Reader, columns: [Str]) {
   }
 }
 
+fn is_digits(text: Str) -> Bool {
+  not text.is_empty() and text.bytes.all(byte => byte.is_digit())
+}
+
+// Whether two cells could be one amount, such as 250,000 or 9,500.50, that was split at its comma.
+fn could_be_one_amount(first: Str, second: Str) -> Bool {
+  if first.size > 3 or not is_digits(first) { return false }
+  (whole, places) = second.cut('.')
+  if places is some(digits) and not is_digits(digits) { return false }
+  whole.size == 3 and is_digits(whole)
+}
+
+// A comma in a cost makes its row too long, unless the row also leaves out a later cell. It can't
+// leave out its rate, so that takes some other column after the cost.
+fn refuse_split_cost(reader: csv.Reader) {
+  at = reader.names.find("cost") else panic("the header was checked")
+  if reader.names[at + 1..].any(name => name != "rate")
+      and could_be_one_amount(reader.row[at].trim(), reader.row[at + 1].trim()) {
+    fail csv.RecordError {
+      column: "cost",
+      line: reader.line,
+      message: "may be split at a comma",
+      hint: "write the cost without a comma, or with its cents, as in 250.00, "
+        + "if it's right as it stands",
+    }
+  }
+}
+
 // A rate such as 1e-400 is too small for a float, and parses as 0, which would mean no risk at all.
 // This gives it the smallest float instead, which the optimistic bound still rounds down to 0.
 fn rate_without_underflow(parsed: Rate, reader: csv.Reader) -> Rate {
@@ -68,10 +96,11 @@ fn rate_without_underflow(parsed: Rate, reader: csv.Reader) -> Rate {
   5e-324
 }
 
-// Other columns, such as a flood's name or its river, are ignored.
+// Other columns, such as a flood's name or its river, are only looked at to spot a split cost.
 pub fn read_catalog(text: Str) -> List<Flood> {
   var reader = open_table<Flood>(text), floods = List<Flood>()
   while reader.next() {
+    refuse_split_cost(reader)
     flood = reader.decode<Flood>(cells)
     refuse_extra_places(reader, ["cost"])
     floods.push(Flood { ..flood, rate: rate_without_underflow(flood.rate, reader) })

@@ -116,6 +116,11 @@ test "a cost with commas is read as what it means, or refused, whichever notes a
   expect floods == [Flood { rate: 2.0, cost }]
 }
 
+fn split_cost_error(line: Int) -> Text {
+  "cost: may be split at a comma (write the cost without a comma, or with its cents, as in 250.00, "
+    + "if it's right as it stands), on line {line}"
+}
+
 // Cells that are valid as a cost and as a rate, and which side of a thousands comma each could be.
 table Numeral   | written: Str | value: Money | could_lead: Bool | could_follow: Bool {
   one_digit     | "9"          | 9            | true             | false
@@ -148,7 +153,7 @@ test "a row is refused just when its cost and the next cell could be one number"
 
   has_room = columns[at..] != ["cost"] and columns[at..] != ["cost", "rate"]
   if has_room and cost.could_lead and rest.could_follow {
-    expect catalog_error(text).starts_with("cost: may be split at a comma, on line 3 ")
+    expect catalog_error(text) == split_cost_error(line: 3)
   } else {
     rate = if columns.get(at + 1) == "rate" { F64(rest.value) } else { 100.0 }
     expect read_catalog(text) == [Flood { rate, cost: cost.value }]
@@ -162,7 +167,7 @@ test "a note is only taken for the rest of a cost if it's all number" {
 
 test "a split cost is reported before any cell that it spoiled, and however many places it has" {
   text = each("Cost ,note,rate,river\n250,000,Don,0.01\n", "rate,cost,note\n1,250,000.12345\n")
-  expect catalog_error(text).starts_with("cost: may be split at a comma, on line 2 ")
+  expect catalog_error(text) == split_cost_error(line: 2)
 }
 
 test "an offer with a bad term is refused" {

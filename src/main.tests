@@ -110,8 +110,8 @@ test "a cost that may be split at its comma is refused" with scenarios {
     write_file("floods", catalog)
     write_file("offers", thin_and_wide)
     expect run_command(larger_pool) == refused(
-      "floods: cost: may be split at a comma, on line {line} (write the cost without a comma, "
-        + "or with its cents, as in 250.00, if it's right as it stands)"
+      "floods: cost: may be split at a comma (write the cost without a comma, "
+        + "or with its cents, as in 250.00, if it's right as it stands), on line {line}"
     )
   })
 }
