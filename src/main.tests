@@ -36,6 +36,14 @@ test "the report names the cheapest offer that passes" with scenarios {
   })
 }
 
+test "a direction mark in the chosen offer's name can't make it read as another's" with scenarios {
+  with_tool(() => {
+    write_file("offers", header + "A\u{fffd},10,995,5,1\nA\u{200e},20,500,500,1\n")
+    expect run_command(usual).stdout
+      .ends_with("\nThe cheapest offer that passes is \"A\", at 20.00.\n")
+  })
+}
+
 test "it exits with 1 if no offer passes" with scenarios {
   with_tool(() => {
     run = run_command("floods offers --reserves 1000 --target 0")
