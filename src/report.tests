@@ -58,6 +58,18 @@ test "an offer's name can't forge a line of the report" {
   expect text.count("\n") == 9 and not text.contains("\u{1b}") and not text.contains("\u{202e}")
 }
 
+test "the closing lines spell an offer's name as its row does" (drawn: Char) {
+  odd = each(drawn, '\n', '\u{1b}', '\u{ad}', '\u{61c}', '\u{200b}', '\u{200f}', '\u{202e}')
+  chosen = assessed("A{odd}B", 1200, 0.004, 0.005)
+  cheaper = assessed("C{odd}D", 900, 0.004, 0.006)
+  pool = Pool { catalog: [], reserves: 5000, target: 0.005 }
+  comparison = Comparison { uncovered: bare, offers: [chosen, cheaper], cheapest: chosen }
+
+  lines = render(pool, comparison).lines()
+  expect lines[9].contains("\"{lines[6].cut_text("  ").0}\"")
+  expect lines[10].contains("\"{lines[7].cut_text("  ").0}\"")
+}
+
 // Floods as pairs of cents and hundredths of a yearly rate.
 type Floods = List<(u8, u8)> where it.size <= 3
 type Thousandths = Int where 0 <= it <= 999
