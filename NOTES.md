@@ -35,7 +35,7 @@ None.
   alone.
 - Offers need names that look different in the report, and aren't blank or "(no cover)". Invisible
   characters, the kind of space and how an accent was typed make no difference. Case does, and so do
-  like-looking letters from different alphabets.
+  like-looking letters from different alphabets. The closing lines spell a name as its row does.
 - The catalog may have other columns, in any place, subject to README.md's rule on a cost that may be
   split at its comma. A column with no name counts as one.
 - A row that isn't valid CSV, or has more or fewer cells than the header, is refused for that, even if

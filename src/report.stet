@@ -1,5 +1,4 @@
 // Writes a comparison as text for the actuary.
-import printf
 import unicode
 import ./amounts { Chance, Money }
 import ./bounds { Verdict }
@@ -28,8 +27,9 @@ fn row(assessment: Assessment, target: Chance) -> List<Text> {
   ]
 }
 
+// A name is spelled as in the table, since that's where it's known to differ from the others.
 fn quoted_name(assessment: Assessment) -> Text {
-  "\"{printf.replace_control_chars(assessment.offer.name)}\""
+  "\"{unicode.format_table([[assessment.offer.name]], []).trim_suffix("\n")}\""
 }
 
 // Whether deciding this offer could change which one is cheapest.
