@@ -153,6 +153,47 @@ test "other numbers may follow a cost" with scenarios {
   })
 }
 
+test "an undecided pool isn't told that it needs no cover" with scenarios {
+  report = """
+    Catalog:  2 floods
+    Reserves: 1,000.00
+    Target:   at most a 0.010000000 chance of exhausting the reserves in a year
+
+    Offer       Premium   Optimistic  Pessimistic  Grid step  Verdict
+    (no cover)     0.00  0.004678840  0.099396172     500.00  undecided
+
+    No offer passes.
+
+    """
+  with_tool(() => {
+    write_file("floods", "rate,cost\n0.1,499\n0.1,501\n")
+    write_file("offers", header)
+    expect run_command("floods offers --reserves 1000 --target 0.01 --max-cells 2")
+      == CommandResult { exit_code: 1, stdout: report }
+  })
+}
+
+test "an offer that fails isn't named for having the chosen one's premium" with scenarios {
+  report = """
+    Catalog:  1 flood
+    Reserves: 100,000.00
+    Target:   at most a 0.005000000 chance of exhausting the reserves in a year
+
+    Offer        Premium   Optimistic  Pessimistic   Grid step  Verdict
+    (no cover)      0.00  0.009950166  0.009950167  100,000.00  fails
+    Thin        5,000.00  0.009950166  0.009950167   95,000.00  fails
+    Wide        5,000.00  0.000000000  0.000000001   20,000.00  passes
+
+    The cheapest offer that passes is "Wide", at 5,000.00.
+
+    """
+  with_tool(() => {
+    write_file("floods", "rate,cost\n0.01,250000\n")
+    write_file("offers", header + "Thin,5000,90000,10000,1\nWide,5000,20000,300000,1\n")
+    expect run_command(larger_pool) == CommandResult { stdout: report }
+  })
+}
+
 test "the reserves may have cents or an exponent" with scenarios {
   reserves = each("1234", "1234.00", "1.234e3")
   with_tool(() => {

@@ -70,6 +70,54 @@ test "the closing lines spell an offer's name as its row does" (drawn: Char) {
   expect lines[10].contains("\"{lines[7].cut_text("  ").0}\"")
 }
 
+// Each way that a bracket can stand against a target of 0.005, and the verdict on it.
+table Standing | low: Chance | high: Chance | word: Str {
+  below        | 0.001       | 0.002        | "passes"
+  up_to        | 0.004       | 0.005        | "passes"
+  across       | 0.004       | 0.005000001  | "undecided"
+  starting_at  | 0.005       | 0.006        | "undecided"
+  above        | 0.005000001 | 0.006        | "fails"
+}
+
+// With so few premiums, offers often tie.
+type Premium = Int where 0 <= it <= 2
+type Bids = List<(Premium, Standing)> where it.size <= 4
+
+test "the closing lines only call safe what the table says passes" (bids: Bids) {
+  alone = each(Standing.all)
+  uncovered = assessed("(no cover)", 0, alone.low, alone.high)
+  offers = List.filled_by(bids.size, i => {
+    (premium, standing) = bids[i]
+    assessed("Offer{i}", Money.units(premium * 100), standing.low, standing.high)
+  })
+
+  // Which passing offer is cheapest is the comparison's business, so this tries each of them.
+  passing = offers.filter(offer => offer.bracket.high <= 0.005)
+  cheapest = if passing.is_empty() { none } else { passing.get(each(0..passing.size)) }
+  pool = Pool { catalog: [], reserves: 5000, target: 0.005 }
+  lines = render(pool, Comparison { uncovered, offers, cheapest }).lines()
+
+  expect lines[5].starts_with("(no cover) ") and lines[5].ends_with(" {alone.word}")
+  var closing = copy lines[7 + bids.size..]
+  for i, (premium, standing) in bids {
+    cells = lines[6 + i].words().list()
+    expect cells[0] == "Offer{i}" and cells[1] == "{premium}.00" and cells[5] == standing.word
+
+    advice =
+      "\"Offer{i}\" is undecided, and could be the cheapest. A higher --max-cells may decide it."
+    if standing.word == "undecided" { closing.retain(line => line != advice) }
+  }
+
+  var expected: List<Text> = ["No offer passes."]
+  if cheapest is some(chosen) {
+    offer = chosen.offer
+    expected = ["The cheapest offer that passes is \"{offer.name}\", at {offer.contract.premium}."]
+  }
+
+  if alone.word == "passes" { expected.push("The pool meets its target with no cover.") }
+  expect closing.join("\n") == expected.join("\n")
+}
+
 // Floods as pairs of cents and hundredths of a yearly rate.
 type Floods = List<(u8, u8)> where it.size <= 3
 type Thousandths = Int where 0 <= it <= 999
