@@ -90,6 +90,33 @@ fn each_layout() -> List<Text> {
   columns
 }
 
+// Rows are picked from a few floods, so that they often repeat, or share a rate or a cost.
+type Pick = Int where 0 <= it <= 2
+type Picks = List<(Pick, Pick)> where 1 <= it.size <= 12
+
+test "every row of a catalog counts, at the rate and cost in its cells" (
+  rate: Rate,
+  cost: Money,
+  picks: Picks,
+) {
+  rates: List<Rate> = [rate, 0.003, 0.0]
+  costs: List<Money> = [cost, 250_000, 0]
+  floods = picks.map(((i, j)) => Flood { rate: rates[i], cost: costs[j] })
+
+  columns = each_layout()
+  rows = floods.map(flood => {
+    columns
+      .map(column => match column {
+        "rate" => "{flood.rate}"
+        "cost" => "{flood.cost}"
+        else => "101"
+      })
+      .join(",")
+  })
+
+  expect read_catalog(([columns.join(",")] + rows).join(each("\n", "\r\n\r\n"))) == floods
+}
+
 test "a cost with commas is read as what it means, or refused, whichever notes are left out" (
   digits: u16,
   cents: u8,

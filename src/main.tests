@@ -194,6 +194,27 @@ test "an offer that fails isn't named for having the chosen one's premium" with 
   })
 }
 
+test "a flood that's listed twice is counted twice" with scenarios {
+  report = """
+    Catalog:  2 floods
+    Reserves: 100,000.00
+    Target:   at most a 0.005000000 chance of exhausting the reserves in a year
+
+    Offer        Premium   Optimistic  Pessimistic   Grid step  Verdict
+    (no cover)      0.00  0.005982035  0.005982036  100,000.00  fails
+    Thin        1,000.00  0.005982035  0.005982036   99,000.00  fails
+    Wide        5,000.00  0.000000000  0.000000001   20,000.00  passes
+
+    The cheapest offer that passes is "Wide", at 5,000.00.
+
+    """
+  with_tool(() => {
+    write_file("floods", "rate,cost\n0.003,250000\n0.003,250000\n")
+    write_file("offers", thin_and_wide)
+    expect run_command(larger_pool) == CommandResult { stdout: report }
+  })
+}
+
 test "the reserves may have cents or an exponent" with scenarios {
   reserves = each("1234", "1234.00", "1.234e3")
   with_tool(() => {
