@@ -77,10 +77,12 @@ minute at the default limit, and a hundred times that with ten times the cells.
 
 ## What's proved, and what's tested
 The proofs run from the catalog, once it's read, to the call of the C code, and from that code's answer
-to the verdict. Nothing is proved about the C code itself, so **that the true chance lies between the
-bounds is only tested.**
+to the report's closing lines. Nothing is proved about the C code itself, so **that the true chance lies
+between the bounds is only tested.**
 
 ### Proved, for every input
+- **The catalog.** One that's accepted gives as many floods as it has rows. That each has the rate and
+  cost in its cells is only tested.
 - **Splitting.** A flood's retained and reinsured amounts add exactly to its cost. The reinsured amount
   is what the contract promises, less any fraction of a cent.
 - **The grid.** Its cells are exactly the multiples of its step that the pool survives. Whatever losses
@@ -106,6 +108,10 @@ bounds is only tested.**
   offer passes, no offer that passes has a lower premium, and one is chosen if any passes. No offer at
   the same premium has a lower pessimistic bound. An offer whose premium takes all the reserves is never
   chosen.
+- **The report.** Its table is made from a row for the pool alone and one for each offer, under that
+  offer's name. The first closing line names the chosen offer, or says that none passes. The second says
+  that the pool meets its target with no cover exactly when that row passes. How names and amounts are
+  spelled, and what the later lines say, are only tested.
 - **The command.** Every flood and offer that was read is compared, for the reserves, target and limit
   that were given, and the report is made from that comparison. Once it's written, the exit code is 0 if
   an offer passes, and otherwise 1. A refused file or a lost report never gives either code.
@@ -122,7 +128,12 @@ those that it rounded down add up to at most 1, and the bounds from all the grid
 - **The whole bracket.** It's compared with a slow model on generated pools of up to five floods. Some
   take one grid, and others are made to take several, of up to 20,000 cells. The built program is
   compared with 60-digit closed forms, on inputs of up to a million floods and ten million cells.
-- **The rest:** reading the options and files, taking the earlier of two equal offers, that refining
+- **Reading the catalog.** Generated catalogs, with repeated rows and their columns in every order, are
+  read back row for row. In each such order, a cost with commas is read as what it means or refused, and
+  the rule on a split cost is tried on cells of each shape.
+- **The closing lines as a whole.** Generated reports, with tied premiums and every verdict, are read
+  back, and may have no closing line that the table's rows don't bear out.
+- **The rest:** reading the options and offers, taking the earlier of two equal offers, that refining
   ends and narrows a decided bracket to 1%, and that no grid could bring the bounds on a risk closer
-  than 0.000000001. So is the report's text, apart from a row's pessimistic bound and whether it says
-  "passes". That includes the line that names the chosen offer, and the advice on `--max-cells`.
+  than 0.000000001. So are the report's heading and layout, a row's premium, optimistic bound and step,
+  whether it says "fails" or "undecided", and the advice on `--max-cells`.

@@ -30,9 +30,18 @@ OfferRow is csv.Csv
 
 const cells = csv.RecordOptions { trim_cells: true }
 
+// How many rows a file has after its header, by the CSV library's own definition.
+spec fn row_count(text: Str) -> Int { csv.table_of(csv.without_bom(text, true), ',').size - 1 }
+
+spec fn rows_left(reader: csv.Reader) -> Int { csv.table_of(reader.remaining(), ',').size }
+
 // Returns a reader whose header has all of T's columns, in any order and any case.
 fn open_table<T: csv.Csv>(text: Str) -> csv.Reader {
+  claim if succeeds { result.separator_byte() == ',' and not result.is_exact() }
+  claim if succeeds { rows_left(result) == max(row_count(text), 0) }
+
   var reader = csv.named_reader(text, ',')
+  proof csv.table_splits_at_first_record(reader.names, csv.without_bom(text, true), ',')
   reader.rename_columns(name => name.trim().lower_ascii())
   for column in csv.column_names<T>() {
     if not reader.names.has(column) { fail BadInput { message: "there's no column \"{column}\"" } }
@@ -98,8 +107,13 @@ fn rate_without_underflow(parsed: Rate, reader: csv.Reader) -> Rate {
 
 // Other columns, such as a flood's name or its river, are only looked at to spot a split cost.
 pub fn read_catalog(text: Str) -> List<Flood> {
+  claim if succeeds { result.size == row_count(text) }
+
   var reader = open_table<Flood>(text), floods = List<Flood>()
   while reader.next() {
+    invariant reader.separator_byte() == ',' and not reader.is_exact()
+    invariant floods.size + rows_left(reader) == max(row_count(text), 0)
+
     refuse_split_cost(reader)
     flood = reader.decode<Flood>(cells)
     refuse_extra_places(reader, ["cost"])

@@ -13,6 +13,8 @@ table verdict_word(verdict: Verdict) -> Str {
 fn money_text(amount: Money) -> Text { amount.text().with_commas() }
 
 fn row(assessment: Assessment, target: Chance) -> List<Text> {
+  claim result.first() == assessment.offer.name
+
   // A row says "passes" exactly when the pessimistic bound that it shows meets the target.
   claim result.size == 6 and result[3] == assessment.bracket.high.text()
   claim (result.last() == "passes") == (assessment.bracket.high <= target)
@@ -41,6 +43,20 @@ fn could_be_cheapest(assessment: Assessment, cheapest: Assessment?, target: Chan
 }
 
 fn conclusion(comparison: Comparison, target: Chance) -> Text {
+  // The first line names the chosen offer and its premium, or says that there's none.
+  spec first_line = if comparison.cheapest is some(chosen) {
+    premium = money_text(chosen.offer.contract.premium)
+    "The cheapest offer that passes is {quoted_name(chosen)}, at {premium}.\n"
+  } else {
+    "No offer passes.\n"
+  }
+
+  claim result.starts_with(first_line)
+
+  // The next calls the pool safe alone exactly when its own pessimistic bound meets the target.
+  claim result.starts_with(first_line + "The pool meets its target with no cover.\n")
+    == (comparison.uncovered.bracket.high <= target)
+
   var text = ""
   if comparison.cheapest is some(chosen) {
     premium = money_text(chosen.offer.contract.premium)
@@ -53,7 +69,13 @@ fn conclusion(comparison: Comparison, target: Chance) -> Text {
     text.add("The pool meets its target with no cover.\n")
   }
 
+  spec verdicts = text
+
   for offer in comparison.offers {
+    // Any advice comes after those lines, and begins with a quoted name.
+    invariant text.starts_with(verdicts)
+    invariant text.size == verdicts.size or text[verdicts.size] == '"'
+
     if could_be_cheapest(offer, comparison.cheapest, target) {
       text.add("{quoted_name(offer)} is undecided, and could be the cheapest. ")
       text.add(
@@ -74,11 +96,24 @@ pub fn render(pool: Pool, comparison: Comparison) -> Text {
   claim before row(_, target) { target == pool.target }
   claim before conclusion(concluded, target) { concluded == comparison and target == pool.target }
 
+  // The report ends with a table that has the pool's row and every offer's, and the conclusion.
+  claim any unicode.format_table(shown, _) returned table {
+    shown.size == comparison.offers.size + 2
+      and shown[1] == row(comparison.uncovered, pool.target)
+      and (every i, offer in comparison.offers { shown[i + 2] == row(offer, pool.target) })
+      and result.ends_with("\n{table}\n{conclusion(comparison, pool.target)}")
+  }
+
   var rows: List<List<Text>> = [
     ["Offer", "Premium", "Optimistic", "Pessimistic", "Grid step", "Verdict"],
   ]
   rows.push(row(comparison.uncovered, pool.target))
-  for offer in comparison.offers { rows.push(row(offer, pool.target)) }
+  for at, offer in comparison.offers {
+    invariant rows.size == at + 2 and rows[1] == row(comparison.uncovered, pool.target)
+    invariant every i in 0..at { rows[i + 2] == row(comparison.offers[i], pool.target) }
+
+    rows.push(row(offer, pool.target))
+  }
 
   lines = [
     "Catalog:  {pool.catalog.size.with_noun("flood", "floods")}",
