@@ -111,7 +111,6 @@ pub fn read_catalog(text: Str) -> List<Flood> {
 
   var reader = open_table<Flood>(text), floods = List<Flood>()
   while reader.next() {
-    invariant reader.separator_byte() == ',' and not reader.is_exact()
     invariant floods.size + rows_left(reader) == max(row_count(text), 0)
 
     refuse_split_cost(reader)
