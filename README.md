@@ -129,8 +129,8 @@ those that it rounded down add up to at most 1, and the bounds from all the grid
   take one grid, and others are made to take several, of up to 20,000 cells. The built program is
   compared with 60-digit closed forms, on inputs of up to a million floods and ten million cells.
 - **Reading the catalog.** Generated catalogs, with repeated rows and their columns in every order, are
-  read back row for row. In each such order, a cost with commas is read as what it means or refused, and
-  the rule on a split cost is tried on cells of each shape.
+  read back row for row. In each such order, a cost with commas is read as what it means or refused, so
+  long as its row has a rate. The rule on a split cost is tried on cells of each shape.
 - **The closing lines as a whole.** Generated reports, with tied premiums and every verdict, are read
   back, and may have no closing line that the table's rows don't bear out.
 - **The rest:** reading the options and offers, taking the earlier of two equal offers, that refining
