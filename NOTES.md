@@ -4,28 +4,37 @@
 None.
 
 ## Rules that must always hold
-1. For each flood, what the pool retains and what the reinsurer pays add exactly to its cost, and the
-   reinsurer is never credited with more than the contract promises.
-2. The true chance of exhausting the reserves lies between the two bounds that are reported.
+1. No part of a flood's cost is recovered twice. What the pool retains is never negative, and with what
+   each reinsurer pays it adds exactly to the cost. No reinsurer is credited with more than its contract
+   promises.
+2. The true chance of exhausting the reserves, under an offer or a stack, lies between the two bounds
+   that are reported.
 3. Probability beyond the end of the grid is always counted against the pool.
-4. An offer passes only when its pessimistic bound meets the target.
-5. The offer that the report names passes, and no offer that passes is cheaper. If any offer passes,
-   one is named.
+4. An offer or a stack passes only when its pessimistic bound meets the target.
+5. What the report names passes, and no offer or stack that passes is cheaper. If any passes, one is
+   named.
 6. A catalog is either refused, or every one of its rows counts, at the rate and cost in its cells.
-7. The closing lines never call an offer, or the pool alone, safe unless its own row says "passes".
+7. The closing lines never call an offer, a stack or the pool alone safe unless its own row says
+   "passes".
 
 ## Other rules
 - The premium is paid out of the reserves, and losses that equal what's left exhaust them.
 - "Cheapest" means the lowest premium, not the premium less expected recoveries.
 - A contract applies to each flood separately, however many there are in the year. An offers file with a
   column for a yearly cap or a reinstatement is refused.
-- Between passing offers with the same premium, the one with the lower pessimistic bound is chosen, and
-  then the earlier one.
+- Between passing offers and stacks with the same premium, the one with the lower pessimistic bound is
+  chosen, then a single offer before a stack, and then the earlier offer or the first in stack order.
+- Whether offers may be stacked goes by their terms alone. Shares that add to more than 1 rule a stack
+  out even where no flood in the catalog reaches.
+- A layer with a limit of 0 overlaps nothing. An offer that pays nothing still makes stacks, and they
+  count toward the limit of 10,000, as do those that cost too much to be bracketed.
 - The "(no cover)" row is for comparison, and isn't an offer. A pool that passes with no cover is still
-  told the cheapest passing offer, and that it needs none. The exit code goes by the offers alone.
-- The report points out each undecided offer that could be the cheapest, and says whether a higher
-  `--max-cells` may decide it. One whose optimistic bound equals the target can never pass, and isn't
-  pointed out.
+  told the cheapest passing offer or stack, and that it needs none. The exit code, which stacks are
+  bracketed and whether the nearest one is shown all go by the offers and stacks alone.
+- The report points out each undecided offer or stack that could be the cheapest, and says whether a
+  higher `--max-cells` may decide it. One whose optimistic bound equals the target can never pass, and
+  isn't pointed out. Nor is one that costs as much as the choice.
+- If nothing passes, the nearest stack has a row even if a single offer came nearer.
 - Chances have nine decimal places, and bounds are rounded outward to those. So any risk at all, however
   small, keeps an offer from meeting a target of 0.
 - A positive rate that's too small for a float, such as 1e-400, counts as the smallest float, not as 0.
@@ -36,6 +45,9 @@ None.
 - Offers need names that look different in the report, and aren't blank or "(no cover)". Invisible
   characters, the kind of space and how an accent was typed make no difference. Case does, and so do
   like-looking letters from different alphabets. The closing lines spell a name as its row does.
+- With `--stack` above 1, a plus sign that stands alone in a name is refused by the same rules of
+  appearance: at either end of the name too, and even if that offer is in no stack. Only "+" counts, and
+  not a sign that looks like it.
 - The catalog may have other columns, in any place, subject to README.md's rule on a cost that may be
   split at its comma. A column with no name counts as one.
 - A row that isn't valid CSV, or has more or fewer cells than the header, is refused for that, even if
