@@ -2,14 +2,12 @@
 import csv
 import ./amounts { Chance, Money, Rate }
 import ./bounds { Bracket, is_bound_for }
-import ./contract { Contract, no_cover }
+import ./contract { Contract, Offer, no_cover }
 import ./grid { CellCount, Cents, Funds }
 import ./merging { Loss }
 
 pub data Flood { rate: Rate, cost: Money }
 pub Flood is csv.Csv
-
-pub data Offer { name: Text, contract: Contract }
 
 // `target` is the highest yearly chance of exhausting its reserves that the pool accepts.
 pub data Pool { catalog: List<Flood>, reserves: Money, target: Chance }

@@ -7,10 +7,12 @@ pub data Contract { premium: Money, retention: Money, limit: Money, share: Share
 
 pub const no_cover = Contract { premium: 0, retention: 0, limit: 0, share: 0 }
 
+pub data Offer { name: Text, contract: Contract }
+
 pub data Split { retained: Money, reinsured: Money }
 
 // What the contract promises for a flood, exactly, in billionths of a cent.
-spec fn Contract.promised(self, cost: Money) -> Int {
+pub spec fn Contract.promised(self, cost: Money) -> Int {
   if cost <= @retention {
     0
   } else if cost.units >= @retention.units + @limit.units {
@@ -18,6 +20,11 @@ spec fn Contract.promised(self, cost: Money) -> Int {
   } else {
     (cost.units - @retention.units) * @share.units
   }
+}
+
+// The reinsurer's share, in billionths, of the cent that takes a cost from `level` to one more.
+pub fn Contract.share_at(self, level: Money) -> Int {
+  if level >= @retention and level - @retention < @limit { @share.units } else { 0 }
 }
 
 pub fn Contract.split(self, cost: Money) -> Split {

@@ -2,8 +2,8 @@
 import csv
 import unicode
 import ./amounts { Money, Rate, Share, has_extra_places }
-import ./comparison { Flood, Offer, no_cover_name }
-import ./contract { Contract }
+import ./comparison { Flood, no_cover_name }
+import ./contract { Contract, Offer }
 
 pub data BadInput { message: Text }
 

@@ -1,6 +1,6 @@
 import ./bounds { Bracket }
-import ./comparison { Flood, Offer }
-import ./contract { Contract, no_cover }
+import ./comparison { Flood }
+import ./contract { Contract, Offer, no_cover }
 
 fn assessed(take name: Text, premium: Money, low: Chance, high: Chance) -> Assessment {
   offer = Offer { name, contract: Contract { ..no_cover, premium } }
