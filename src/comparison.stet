@@ -3,6 +3,7 @@ import csv
 import ./amounts { Chance, Money, Rate }
 import ./bounds { Bracket, is_bound_for }
 import ./contract { Contract, Offer, no_cover }
+import ./cover { Cover, recovered }
 import ./grid { CellCount, Cents, Funds }
 import ./merging { Loss }
 
@@ -14,7 +15,7 @@ pub data Pool { catalog: List<Flood>, reserves: Money, target: Chance }
 
 // `step` is none if the premium alone exhausts the reserves, so that no grid was needed.
 // `is_finest` says that no higher limit on cells would give a finer grid.
-pub data Assessment { offer: Offer, bracket: Bracket, step: Cents?, is_finest: Bool }
+pub data Assessment { cover: Cover, bracket: Bracket, step: Cents?, is_finest: Bool }
 
 // The name of the row for the pool alone.
 pub const no_cover_name = "(no cover)"
@@ -22,50 +23,50 @@ pub const no_cover_name = "(no cover)"
 pub data Comparison { uncovered: Assessment, offers: List<Assessment>, cheapest: Assessment? }
 
 // Whether `losses` has the pool's part of every flood in the catalog, each at its own rate.
-spec fn Pool.retains(self, losses: [Loss], contract: Contract) -> Bool {
+spec fn Pool.retains(self, losses: [Loss], contracts: [Contract]) -> Bool {
   losses.size == @catalog.size and every i, flood in @catalog {
     identical(losses[i].rate, flood.rate)
-      and losses[i].amount.units + contract.split(flood.cost).reinsured.units == flood.cost.units
+      and losses[i].amount.units + recovered(contracts, flood.cost) == flood.cost.units
   }
 }
 
-fn Pool.retained_losses(self, contract: Contract) -> List<Loss> {
-  claim @retains(result, contract)
+fn Pool.retained_losses(self, cover: Cover) -> List<Loss> {
+  claim @retains(result, cover.contracts)
 
-  @catalog.map(flood => Loss { amount: contract.split(flood.cost).retained, rate: flood.rate })
+  @catalog.map(flood => Loss { amount: cover.split(flood.cost).retained, rate: flood.rate })
 }
 
-// Whether both ends of `bracket` are bounds for what the pool retains under this contract, on grids
-// made for the reserves less its premium. If that leaves nothing, ruin is certain.
-spec fn Pool.is_bracket_for(self, contract: Contract, bracket: Bracket) -> Bool {
-  cents = @reserves.units - contract.premium.units
+// Whether both ends of `bracket` are bounds for what the pool retains under these contracts, on
+// grids made for the reserves less their premiums. If that leaves nothing, ruin is certain.
+spec fn Pool.is_bracket_for(self, contracts: [Contract], bracket: Bracket) -> Bool {
+  cents = @reserves.units - contracts.sum(each => each.premium.units)
   if cents <= 0 {
     bracket.low == 1 and bracket.high == 1
   } else {
     any Pool.retained_losses returned losses {
-      @retains(losses, contract)
+      @retains(losses, contracts)
         and is_bound_for(bracket.low, losses, cents, :optimistic)
         and is_bound_for(bracket.high, losses, cents, :pessimistic)
     }
   }
 }
 
-fn Pool.assess(self, offer: Offer, max_cells: CellCount) -> Assessment {
-  claim result.offer == offer
-  claim @is_bracket_for(offer.contract, result.bracket)
-  claim if offer.contract.premium >= @reserves { result.bracket.low == 1 }
+fn Pool.assess(self, cover: Cover, max_cells: CellCount) -> Assessment {
+  claim result.cover == cover
+  claim @is_bracket_for(cover.contracts, result.bracket)
+  claim if cover.premium >= @reserves { result.bracket.low == 1 }
   claim every bounds.refine returned estimate { result.bracket == estimate.bracket }
 
-  funds = Funds.of(@reserves - offer.contract.premium) else return Assessment {
-    offer,
+  funds = Funds.of(@reserves - cover.premium) else return Assessment {
+    cover,
     bracket: Bracket { low: 1, high: 1 },
     step: none,
     is_finest: true,
   }
 
-  estimate = bounds.refine(@retained_losses(offer.contract), funds, @target, max_cells)
+  estimate = bounds.refine(@retained_losses(cover), funds, @target, max_cells)
   Assessment {
-    offer,
+    cover,
     bracket: estimate.bracket,
     step: estimate.step,
     is_finest: estimate.is_finest,
@@ -76,18 +77,21 @@ fn Pool.assess(self, offer: Offer, max_cells: CellCount) -> Assessment {
 fn cheapest_passing(offers: [Assessment], target: Chance) -> Assessment? {
   offers
     .filter(each => each.bracket.verdict(target) is :passes)
-    .min_by(each => (each.offer.contract.premium, each.bracket.high))
+    .min_by(each => (each.cover.premium, each.bracket.high))
 }
 
 pub fn Pool.compare(self, offers: [Offer], max_cells: CellCount) -> Comparison {
   // Every offer is assessed.
   claim result.offers.size == offers.size
-  claim every i, offer in offers { result.offers[i].offer == offer }
+  claim every i, offer in offers {
+    result.offers[i].cover.name == offer.name
+      and result.offers[i].cover.contracts == [offer.contract]
+  }
 
   // Each is judged on the bracket for its own contract and premium, and so is the pool alone.
-  claim every each in result.offers { @is_bracket_for(each.offer.contract, each.bracket) }
+  claim every each in result.offers { @is_bracket_for(each.cover.contracts, each.bracket) }
   claim @is_bracket_for(
-    Contract { premium: 0, retention: 0, limit: 0, share: 0 },
+    [Contract { premium: 0, retention: 0, limit: 0, share: 0 }],
     result.uncovered.bracket,
   )
 
@@ -102,28 +106,23 @@ pub fn Pool.compare(self, offers: [Offer], max_cells: CellCount) -> Comparison {
   // If any offer's does, there's a choice, and it costs no more.
   claim every other in result.offers {
     if other.bracket.high <= @target {
-      result.cheapest is some(chosen)
-        and chosen.offer.contract.premium <= other.offer.contract.premium
+      result.cheapest is some(chosen) and chosen.cover.premium <= other.cover.premium
     }
   }
 
   // No offer at the same price has a lower pessimistic bound.
   claim if result.cheapest is some(chosen) {
     every other in result.offers {
-      if other.offer.contract.premium == chosen.offer.contract.premium {
-        chosen.bracket.high <= other.bracket.high
-      }
+      if other.cover.premium == chosen.cover.premium { chosen.bracket.high <= other.bracket.high }
     }
   }
 
   // The pool is never told to spend all its reserves on a premium, unless it accepts certain ruin.
-  claim if result.cheapest is some(chosen) and @target < 1 {
-    chosen.offer.contract.premium < @reserves
-  }
+  claim if result.cheapest is some(chosen) and @target < 1 { chosen.cover.premium < @reserves }
 
-  uncovered = @assess(Offer { name: no_cover_name, contract: no_cover }, max_cells)
+  uncovered = @assess(Cover(Offer { name: no_cover_name, contract: no_cover }), max_cells)
   var assessed = List<Assessment>()
-  for offer in offers { assessed.push(@assess(offer, max_cells)) }
+  for offer in offers { assessed.push(@assess(Cover(offer), max_cells)) }
 
   cheapest = cheapest_passing(assessed, @target)
   Comparison { uncovered, offers: assessed, cheapest }

@@ -8,7 +8,7 @@ fn offer(take name: Text, premium: Money, retention: Money) -> Offer {
   Offer { name, contract: Contract { premium, retention, limit: 1000, share: 1 } }
 }
 
-fn chosen_from(offers: [Offer]) -> Text? { pool.compare(offers, 1000).cheapest?.offer.name }
+fn chosen_from(offers: [Offer]) -> Text? { pool.compare(offers, 1000).cheapest?.cover.name }
 
 test "the cheapest offer that passes is chosen, wherever it's listed" {
   offers = [offer("dear", 50, 100), offer("fair", 20, 500), offer("thin", 10, 995)]
@@ -32,7 +32,7 @@ test "the premium comes out of the reserves, and reaching zero exhausts them" {
 }
 
 test "a premium that takes all the reserves is certain ruin, however good the cover" {
-  assessment = pool.assess(offer("total", each(1000, 5000), 0), 1000)
+  assessment = pool.assess(Cover(offer("total", each(1000, 5000), 0)), 1000)
   expect assessment.bracket == Bracket { low: 1, high: 1 } and assessment.step is none
 }
 

@@ -13,15 +13,15 @@ table verdict_word(verdict: Verdict) -> Str {
 fn money_text(amount: Money) -> Text { amount.text().with_commas() }
 
 fn row(assessment: Assessment, target: Chance) -> List<Text> {
-  claim result.first() == assessment.offer.name
+  claim result.first() == assessment.cover.name
 
   // A row says "passes" exactly when the pessimistic bound that it shows meets the target.
   claim result.size == 6 and result[3] == assessment.bracket.high.text()
   claim (result.last() == "passes") == (assessment.bracket.high <= target)
 
   [
-    assessment.offer.name,
-    money_text(assessment.offer.contract.premium),
+    assessment.cover.name,
+    money_text(assessment.cover.premium),
     assessment.bracket.low.text(),
     assessment.bracket.high.text(),
     if assessment.step is some(step) { money_text(Money.units(step)) } else { "-" },
@@ -31,7 +31,7 @@ fn row(assessment: Assessment, target: Chance) -> List<Text> {
 
 // A name is spelled as in the table, since that's where it's known to differ from the others.
 fn quoted_name(assessment: Assessment) -> Text {
-  "\"{unicode.format_table([[assessment.offer.name]], []).trim_suffix("\n")}\""
+  "\"{unicode.format_table([[assessment.cover.name]], []).trim_suffix("\n")}\""
 }
 
 // Whether deciding this offer could change which one is cheapest.
@@ -39,13 +39,13 @@ fn could_be_cheapest(assessment: Assessment, cheapest: Assessment?, target: Chan
   // A risk is always above its optimistic bound, so it can't meet a target that equals that bound.
   if not (assessment.bracket.low < target < assessment.bracket.high) { return false }
   chosen = cheapest else return true
-  assessment.offer.contract.premium < chosen.offer.contract.premium
+  assessment.cover.premium < chosen.cover.premium
 }
 
 fn conclusion(comparison: Comparison, target: Chance) -> Text {
   // The first line names the chosen offer and its premium, or says that there's none.
   spec first_line = if comparison.cheapest is some(chosen) {
-    premium = money_text(chosen.offer.contract.premium)
+    premium = money_text(chosen.cover.premium)
     "The cheapest offer that passes is {quoted_name(chosen)}, at {premium}.\n"
   } else {
     "No offer passes.\n"
@@ -59,7 +59,7 @@ fn conclusion(comparison: Comparison, target: Chance) -> Text {
 
   var text = ""
   if comparison.cheapest is some(chosen) {
-    premium = money_text(chosen.offer.contract.premium)
+    premium = money_text(chosen.cover.premium)
     text.add("The cheapest offer that passes is {quoted_name(chosen)}, at {premium}.\n")
   } else {
     text.add("No offer passes.\n")

@@ -1,10 +1,11 @@
 import ./bounds { Bracket }
 import ./comparison { Flood }
 import ./contract { Contract, Offer, no_cover }
+import ./cover { Cover }
 
 fn assessed(take name: Text, premium: Money, low: Chance, high: Chance) -> Assessment {
-  offer = Offer { name, contract: Contract { ..no_cover, premium } }
-  Assessment { offer, bracket: Bracket { low, high }, step: 250_000, is_finest: false }
+  cover = Cover(Offer { name, contract: Contract { ..no_cover, premium } })
+  Assessment { cover, bracket: Bracket { low, high }, step: 250_000, is_finest: false }
 }
 
 const bare = assessed("(no cover)", 0, 0.02, 0.03)
@@ -110,8 +111,8 @@ test "the closing lines only call safe what the table says passes" (bids: Bids) 
 
   var expected: List<Text> = ["No offer passes."]
   if cheapest is some(chosen) {
-    offer = chosen.offer
-    expected = ["The cheapest offer that passes is \"{offer.name}\", at {offer.contract.premium}."]
+    cover = chosen.cover
+    expected = ["The cheapest offer that passes is \"{cover.name}\", at {cover.premium}."]
   }
 
   if alone.word == "passes" { expected.push("The pool meets its target with no cover.") }
