@@ -1,4 +1,6 @@
 // A slow and obvious model for the tests, with no grid and no recursion of Panjer's.
+import ./amounts { Money, Share }
+import ./contract { Contract, Offer }
 
 // Returns the chance that a year's losses reach `funds`, by trying every number of times that each
 // flood could happen. Each loss is a number of cents and a yearly rate.
@@ -43,3 +45,46 @@ pub fn total_chances(floods: [(Int, F64)], size: Size) -> List<F64> {
 
   chances
 }
+
+// An offer, with its amounts in cents and its share in quarters.
+pub data Quote { premium: Int, retention: Int, limit: Int, quarters: Int }
+
+// Returns the positions of each stack's offers, in stack order, by trying every set of offers on
+// every cent of their layers.
+pub fn all_stacks(quotes: [Quote], reserves: Int, stack_size: Int) -> List<List<Int>> {
+  var sets: List<List<Int>> = [[]]
+  for at in 0..quotes.size { sets += sets.map(set => set + [at]) }
+
+  top = quotes.map(quote => quote.retention + quote.limit).max() else 0
+  sets.retain(set => {
+    members = set.map(at => quotes[at])
+    quarters = List.filled_by(top, cent => {
+      members.filter(each => 0 <= cent - each.retention < each.limit).sum(each => each.quarters)
+    })
+
+    2 <= set.size <= stack_size
+      and members.sum(each => each.premium) < reserves
+      and quarters.all(total => total <= 4)
+  })
+
+  // Each sort is stable, so the last one counts most.
+  sets.sort()
+  sets.sort_by(set => set.size)
+  sets.sort_by(set => set.sum(at => quotes[at].premium))
+  sets
+}
+
+// Returns the quotes as offers named A, B, C and so on.
+pub fn offers_of(quotes: [Quote]) -> List<Offer> {
+  List.filled_by(quotes.size, at => Offer {
+    name: name_of([at]),
+    contract: Contract {
+      premium: Money.units(quotes[at].premium),
+      retention: Money.units(quotes[at].retention),
+      limit: Money.units(quotes[at].limit),
+      share: Share.units(quotes[at].quarters * 250_000_000),
+    },
+  })
+}
+
+pub fn name_of(positions: [Int]) -> Text { positions.map(at => "ABCDEFGH"[at..at + 1]).join(" + ") }
