@@ -1,4 +1,4 @@
-// Judges each offer of cover against the pool's target, and picks the cheapest that passes.
+// Judges offers and stacks against the pool's target, and picks the cheapest that passes.
 import csv
 import ./amounts { Chance, Money, Rate }
 import ./bounds { Bracket, is_bound_for }
@@ -6,6 +6,7 @@ import ./contract { Contract, Offer, no_cover }
 import ./cover { Cover, recovered }
 import ./grid { CellCount, Cents, Funds }
 import ./merging { Loss }
+import ./stacks { Stack, is_by_premium }
 
 pub data Flood { rate: Rate, cost: Money }
 pub Flood is csv.Csv
@@ -20,7 +21,15 @@ pub data Assessment { cover: Cover, bracket: Bracket, step: Cents?, is_finest: B
 // The name of the row for the pool alone.
 pub const no_cover_name = "(no cover)"
 
-pub data Comparison { uncovered: Assessment, offers: List<Assessment>, cheapest: Assessment? }
+// `stacks` is in stack order, and leaves out those that cost more than `cheapest`. `stack_count`
+// includes them.
+pub data Comparison {
+  uncovered: Assessment,
+  offers: List<Assessment>,
+  stacks: List<Assessment> = [],
+  stack_count: Int = 0,
+  cheapest: Assessment?,
+}
 
 // Whether `losses` has the pool's part of every flood in the catalog, each at its own rate.
 spec fn Pool.retains(self, losses: [Loss], contracts: [Contract]) -> Bool {
@@ -73,14 +82,41 @@ fn Pool.assess(self, cover: Cover, max_cells: CellCount) -> Assessment {
   }
 }
 
-// Between equal premiums, it takes the lower pessimistic bound, and then the earlier offer.
-fn cheapest_passing(offers: [Assessment], target: Chance) -> Assessment? {
-  offers
+// Between equal premiums, it takes the lower pessimistic bound, and then the earlier one.
+fn cheapest_passing(assessed: [Assessment], target: Chance) -> Assessment? {
+  assessed
     .filter(each => each.bracket.verdict(target) is :passes)
     .min_by(each => (each.cover.premium, each.bracket.high))
 }
 
-pub fn Pool.compare(self, offers: [Offer], max_cells: CellCount) -> Comparison {
+// Assesses the stacks in order, until one costs more than an offer or a stack that passes.
+fn Pool.assess_stacks(
+  self,
+  stacks: [Stack],
+  offers: [Assessment],
+  max_cells: CellCount,
+) -> List<Assessment> {
+  var assessed = List<Assessment>()
+  var lowest_passing = cheapest_passing(offers, @target)?.cover.premium
+  for stack in stacks {
+    if lowest_passing is some(premium) and stack.cover.premium > premium { break }
+
+    assessment = @assess(stack.cover, max_cells)
+    if assessment.bracket.verdict(@target) is :passes { lowest_passing = stack.cover.premium }
+    assessed.push(assessment)
+  }
+
+  assessed
+}
+
+pub fn Pool.compare(
+  self,
+  offers: [Offer],
+  max_cells: CellCount,
+  stacks: [Stack] = [],
+) -> Comparison {
+  proved require is_by_premium(stacks)
+
   // Every offer is assessed.
   claim result.offers.size == offers.size
   claim every i, offer in offers {
@@ -88,8 +124,22 @@ pub fn Pool.compare(self, offers: [Offer], max_cells: CellCount) -> Comparison {
       and result.offers[i].cover.contracts == [offer.contract]
   }
 
-  // Each is judged on the bracket for its own contract and premium, and so is the pool alone.
-  claim every each in result.offers { @is_bracket_for(each.cover.contracts, each.bracket) }
+  // So is every stack, unless it costs more than the choice.
+  claim result.stacks.size <= stacks.size and result.stack_count == stacks.size
+  claim every i, each in result.stacks { each.cover == stacks[i].cover }
+  claim every i, stack in stacks {
+    (i >= result.stacks.size)
+      == (result.cheapest is some(chosen) and chosen.cover.premium < stack.cover.premium)
+  }
+
+  // No time is spent on the others.
+  claim Pool.assess.calls.size == 1 + offers.size + result.stacks.size
+
+  // Each is judged on the bracket for its own contracts and premium, and so is the pool alone.
+  claim every each in result.offers + result.stacks {
+    @is_bracket_for(each.cover.contracts, each.bracket)
+  }
+
   claim @is_bracket_for(
     [Contract { premium: 0, retention: 0, limit: 0, share: 0 }],
     result.uncovered.bracket,
@@ -100,19 +150,19 @@ pub fn Pool.compare(self, offers: [Offer], max_cells: CellCount) -> Comparison {
 
   // The choice is one of them, and its pessimistic bound meets the target.
   claim if result.cheapest is some(chosen) {
-    result.offers.has(chosen) and chosen.bracket.high <= @target
+    (result.offers + result.stacks).has(chosen) and chosen.bracket.high <= @target
   }
 
-  // If any offer's does, there's a choice, and it costs no more.
-  claim every other in result.offers {
+  // If any offer's or stack's does, there's a choice, and it costs no more.
+  claim every other in result.offers + result.stacks {
     if other.bracket.high <= @target {
       result.cheapest is some(chosen) and chosen.cover.premium <= other.cover.premium
     }
   }
 
-  // No offer at the same price has a lower pessimistic bound.
+  // No offer or stack at the same price has a lower pessimistic bound.
   claim if result.cheapest is some(chosen) {
-    every other in result.offers {
+    every other in result.offers + result.stacks {
       if other.cover.premium == chosen.cover.premium { chosen.bracket.high <= other.bracket.high }
     }
   }
@@ -124,6 +174,7 @@ pub fn Pool.compare(self, offers: [Offer], max_cells: CellCount) -> Comparison {
   var assessed = List<Assessment>()
   for offer in offers { assessed.push(@assess(Cover(offer), max_cells)) }
 
-  cheapest = cheapest_passing(assessed, @target)
-  Comparison { uncovered, offers: assessed, cheapest }
+  stacked = @assess_stacks(stacks, assessed, max_cells)
+  cheapest = cheapest_passing(assessed + stacked, @target)
+  Comparison { uncovered, offers: assessed, stacks: stacked, stack_count: stacks.size, cheapest }
 }

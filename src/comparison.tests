@@ -1,5 +1,7 @@
 import ./amounts { Share }
-import ./model { model_error, ruin_chance }
+import ./model { Quote, all_stacks, model_error, name_of, offers_of, retained, ruin_chance }
+import ./panjer { Panjer }
+import ./stacks { StackSize, find_stacks }
 
 // Without cover, one flood exhausts this pool.
 const pool = Pool { catalog: [Flood { rate: 0.01, cost: 1000 }], reserves: 1000, target: 0.001 }
@@ -149,4 +151,127 @@ test "an offer that takes several grids holds the model's chance, and passes onl
   expect F64(refined.bracket.low) <= exact + model_error
   expect exact - model_error <= F64(refined.bracket.high)
   if comparison.cheapest is not none { expect exact - model_error <= F64(large.target) }
+}
+
+fn layer(take name: Text, premium: Money, retention: Money, limit: Money) -> Offer {
+  Offer { name, contract: Contract { premium, retention, limit, share: 1 } }
+}
+
+fn Pool.compare_stacked(self, offers: [Offer], stack_size: StackSize) -> Comparison {
+  @compare(offers, 1000, find_stacks(offers, @reserves, stack_size))
+}
+
+// One flood exhausts this pool, unless its cover pays 700 more than it costs.
+const exposed = Pool { ..pool, catalog: [Flood { rate: 0.01, cost: 1700 }] }
+
+test "a stack is chosen when it's cheaper than any offer that passes" {
+  offers = [layer("whole", 50, 0, 1700), layer("low", 10, 0, 400), layer("high", 20, 400, 400)]
+  expect exposed.compare_stacked(offers, 2).cheapest?.cover.name == "low + high"
+  expect exposed.compare_stacked(offers, 1).cheapest?.cover.name == "whole"
+}
+
+test "a tie goes to the lower bound, then to a single offer, and then by stack order" {
+  // It takes two floods to exhaust the pool if 800 is covered, and three if 1,300 is.
+  (a, b) = (layer("a", 10, 0, 650), layer("b", 10, 650, 150))
+  (offers, chosen): (List<Offer>, Str) = each(
+    ([a, b, layer("c", 10, 800, 650)], "a + c"),
+    ([layer("single", 20, 0, 800), a, layer("c", 10, 800, 650)], "a + c"),
+    ([a, b, layer("single", 20, 0, 800)], "single"),
+    ([layer("free", 0, 0, 0), a, b], "a + b"),
+    ([b, layer("c", 10, 800, 150), a], "b + a"),
+  )
+  expect exposed.compare_stacked(offers, 3).cheapest?.cover.name == chosen
+}
+
+test "a stack that costs more than something that passes isn't bracketed" {
+  // "a + b" passes at 30. "a + c" costs as much, and the other two stacks cost more.
+  thirds = [layer("a", 10, 0, 400), layer("b", 20, 400, 400), layer("c", 20, 800, 400)]
+  (whole, bracketed): (Money, Int) = each((29.99, 0), (30, 2), (100, 2))
+  comparison = exposed.compare_stacked(thirds + [layer("whole", whole, 0, 1700)], 3)
+  expect comparison.stack_count == 4 and comparison.stacks.size == bracketed
+
+  // Each assessment takes one exact grid, and a run of the recursion for each bound.
+  expect Panjer.annual_totals.calls.size == 2 * (5 + bracketed)
+}
+
+test "a pool that passes with no cover still has its stacks bracketed" {
+  marginal = Pool { ..pool, catalog: [Flood { rate: 0.01, cost: 999 }] }
+  comparison = marginal.compare_stacked([layer("a", 5, 0, 1), layer("b", 5, 1, 1)], 2)
+  expect comparison.uncovered.bracket.high <= marginal.target and comparison.cheapest is none
+  expect comparison.stacks.size == 1
+}
+
+// Judges some quotes together, as one offer that pays nothing toward floods that cost what the
+// quotes leave of them.
+fn Pool.assess_as_one(self, quotes: [Quote], max_cells: CellCount) -> Assessment {
+  net = Pool {
+    ..self,
+    catalog: @catalog.map(flood => Flood {
+      ..flood,
+      cost: Money.units(retained(flood.cost.units, quotes)),
+    }),
+  }
+
+  premium = quotes.sum(quote => quote.premium)
+  assessment = net.compare([layer("", Money.units(premium), 0, 0)], max_cells).offers[0]
+  losses: List<(Int, F64)> = net.catalog.map(flood => (flood.cost.units, flood.rate))
+  exact = ruin_chance(losses, @reserves.units - premium)
+  expect F64(assessment.bracket.low) <= exact + model_error
+  expect exact - model_error <= F64(assessment.bracket.high)
+  assessment
+}
+
+// Layers start and end on multiples of 30 cents, and premiums often tie.
+type Few = Int where 0 <= it <= 4
+type Layers = List<(Few, Few, Few, Few)> where it.size <= 5
+
+test "a stack is judged as one offer would be, and the choice is the best of all that pass" (
+  small_floods: Floods,
+  reserves: u8,
+  layers: Layers,
+  stack_size: StackSize,
+  max_cells: u8,
+  pick: u8,
+) {
+  quotes = layers.map(((premium, retention, limit, quarters)) => {
+    Quote { premium, retention: retention * 30, limit: limit * 30, quarters }
+  })
+
+  var sets: List<List<Int>> = List.filled_by(quotes.size, at => [at])
+  sets += all_stacks(quotes, reserves, stack_size)
+  catalog = catalog_of(small_floods.map(((cost, rate)) => (Int(cost), rate)) + [(201, 10)])
+  var small = Pool { catalog, reserves: Money.units(reserves), target: 0 }
+  cells = Int(max_cells) + 1
+
+  // The target is one that some offer or stack only just meets, or only just doesn't.
+  if not sets.is_empty() {
+    near = small.assess_as_one(sets[Int(pick) % sets.size].map(at => quotes[at]), cells).bracket
+    small.target = each(near.low, near.high)
+  }
+
+  expected = sets.map(set => small.assess_as_one(set.map(at => quotes[at]), cells))
+  var best: Int? = none
+  for i, next in expected {
+    if next.bracket.high > small.target { continue }
+    if best is some(at)
+        and (expected[at].cover.premium, expected[at].bracket.high)
+          <= (next.cover.premium, next.bracket.high) {
+      continue
+    }
+
+    best = i
+  }
+
+  offers = offers_of(quotes)
+  comparison = small.compare(offers, cells, find_stacks(offers, small.reserves, stack_size))
+  expect comparison.cheapest?.cover.name == best.map(at => name_of(sets[at]))
+
+  dearest = best.map(at => expected[at].cover.premium) else small.reserves
+  expect comparison.stack_count == sets.size - quotes.size
+  expect comparison.stacks.size
+    == expected[quotes.size..].count(stack => stack.cover.premium <= dearest)
+  for i, found in comparison.offers + comparison.stacks {
+    expect found.cover.name == name_of(sets[i]) and found.cover.premium == expected[i].cover.premium
+    expect found == Assessment { ..expected[i], cover: found.cover }
+  }
 }

@@ -13,6 +13,12 @@ pub data TooManyStacks {}
 // `positions` says where its offers are in the file, in ascending order.
 pub data Stack { positions: List<Int>, cover: Cover }
 
+pub spec fn is_by_premium(stacks: [Stack]) -> Bool {
+  every j in 0..stacks.size {
+    every i in 0..j { stacks[i].cover.premium <= stacks[j].cover.premium }
+  }
+}
+
 // Returns every way to add a later offer to one of `smaller`, or fails as soon as there are more
 // than `room`.
 fn grow(smaller: [Stack], offers: [Offer], reserves: Money, room: Int) -> List<Stack> {
@@ -33,6 +39,8 @@ fn grow(smaller: [Stack], offers: [Offer], reserves: Money, room: Int) -> List<S
 
 // Returns the stacks in stack order.
 pub fn find_stacks(offers: [Offer], reserves: Money, stack_size: StackSize) -> List<Stack> {
+  claim if succeeds { is_by_premium(result) }
+
   // Without its last offer, a stack is a smaller stack or a single offer. So only those are grown,
   // and the time that this takes doesn't depend on how many stacks there are beyond the limit.
   var latest =
