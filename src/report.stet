@@ -3,6 +3,7 @@ import unicode
 import ./amounts { Chance, Money }
 import ./bounds { Verdict }
 import ./comparison { Assessment, Comparison, Pool }
+import ./stacks { StackSize }
 
 table verdict_word(verdict: Verdict) -> Str {
   :passes    => "passes"
@@ -42,6 +43,35 @@ fn could_be_cheapest(assessment: Assessment, cheapest: Assessment?, target: Chan
   assessment.cover.premium < chosen.cover.premium
 }
 
+// Returns the stacks that get a row, in stack order.
+fn shown_stacks(comparison: Comparison, target: Chance) -> List<Assessment> {
+  claim every shown in result { comparison.stacks.has(shown) }
+
+  // A stack that's chosen has a row, and so does one that might yet pass for less.
+  claim every stack in comparison.stacks {
+    is_open = stack.bracket.low < target < stack.bracket.high
+    is_wanted = if comparison.cheapest is some(chosen) {
+      stack == chosen or (is_open and stack.cover.premium < chosen.cover.premium)
+    } else {
+      is_open
+    }
+
+    if is_wanted { result.has(stack) }
+  }
+
+  // If nothing passes, so does a stack that no other beats.
+  claim if comparison.cheapest is none and not comparison.stacks.is_empty() {
+    any shown in result {
+      every other in comparison.stacks { shown.bracket.high <= other.bracket.high }
+    }
+  }
+
+  best = comparison.cheapest else comparison.stacks.min_by(stack => stack.bracket.high)
+  comparison.stacks.filter(stack => {
+    best == stack or could_be_cheapest(stack, comparison.cheapest, target)
+  })
+}
+
 fn conclusion(comparison: Comparison, target: Chance) -> Text {
   // The first line names the chosen offer and its premium, or says that there's none.
   spec first_line = if comparison.cheapest is some(chosen) {
@@ -71,7 +101,7 @@ fn conclusion(comparison: Comparison, target: Chance) -> Text {
 
   spec verdicts = text
 
-  for offer in comparison.offers {
+  for offer in comparison.offers + comparison.stacks {
     // Any advice comes after those lines, and begins with a quoted name.
     invariant text.starts_with(verdicts)
     invariant text.size == verdicts.size or text[verdicts.size] == '"'
@@ -91,16 +121,19 @@ fn conclusion(comparison: Comparison, target: Chance) -> Text {
   text
 }
 
-pub fn render(pool: Pool, comparison: Comparison) -> Text {
+pub fn render(pool: Pool, comparison: Comparison, stack_size: StackSize = 1) -> Text {
   // Every row's verdict, and the conclusion, go by the pool's own target.
   claim before row(_, target) { target == pool.target }
   claim before conclusion(concluded, target) { concluded == comparison and target == pool.target }
 
-  // The report ends with a table that has the pool's row and every offer's, and the conclusion.
+  // The report ends with a table and the conclusion. The table has the pool's row, every offer's
+  // and those of the stacks to be shown.
+  spec expected = comparison.offers + shown_stacks(comparison, pool.target)
+
   claim any unicode.format_table(shown, _) returned table {
-    shown.size == comparison.offers.size + 2
+    shown.size == expected.size + 2
       and shown[1] == row(comparison.uncovered, pool.target)
-      and (every i, offer in comparison.offers { shown[i + 2] == row(offer, pool.target) })
+      and (every i, offer in expected { shown[i + 2] == row(offer, pool.target) })
       and result.ends_with("\n{table}\n{conclusion(comparison, pool.target)}")
   }
 
@@ -108,17 +141,24 @@ pub fn render(pool: Pool, comparison: Comparison) -> Text {
     ["Offer", "Premium", "Optimistic", "Pessimistic", "Grid step", "Verdict"],
   ]
   rows.push(row(comparison.uncovered, pool.target))
-  for at, offer in comparison.offers {
+  listed = comparison.offers + shown_stacks(comparison, pool.target)
+  for at, offer in listed {
     invariant rows.size == at + 2 and rows[1] == row(comparison.uncovered, pool.target)
-    invariant every i in 0..at { rows[i + 2] == row(comparison.offers[i], pool.target) }
+    invariant every i in 0..at { rows[i + 2] == row(listed[i], pool.target) }
 
     rows.push(row(offer, pool.target))
   }
 
-  lines = [
+  var lines: List<Text> = [
     "Catalog:  {pool.catalog.size.with_noun("flood", "floods")}",
     "Reserves: {money_text(pool.reserves)}",
     "Target:   at most a {pool.target} chance of exhausting the reserves in a year",
+  ]
+  if stack_size > 1 {
+    lines.push("Stacks:   {comparison.stack_count.with_commas()} of up to {stack_size} offers")
+  }
+
+  lines += [
     "",
     unicode.format_table(rows, [:left, :right, :right, :right, :right, :left]),
     conclusion(comparison, pool.target),

@@ -119,6 +119,68 @@ test "the closing lines only call safe what the table says passes" (bids: Bids) 
   expect closing.join("\n") == expected.join("\n")
 }
 
+test "the heading counts every stack, unless stacks are of up to one offer" {
+  pool = Pool { catalog: [], reserves: 5000, target: 0.005 }
+  (stack_count, stack_size, line): (Int, StackSize, Str) = each(
+    (0, 1, ""),
+    (0, 2, "Stacks:   0 of up to 2 offers"),
+    (10_000, 10, "Stacks:   10,000 of up to 10 offers"),
+  )
+  comparison = Comparison { uncovered: bare, offers: [safe], stack_count, cheapest: safe }
+  expect render(pool, comparison, stack_size).lines()[3] == line
+}
+
+test "only the chosen, the promising and the nearest stacks have rows, and advice follows them" (
+  singles: Bids,
+  stacked: Bids,
+) {
+  bids = singles + stacked.sorted_by(((premium, _)) => premium)
+  all = List.filled_by(bids.size, i => {
+    (premium, standing) = bids[i]
+    assessed("Cover{i}", Money.units(premium * 100), standing.low, standing.high)
+  })
+
+  passing = List.filled_by(bids.size, i => i).filter(i => bids[i].1.word == "passes")
+  chosen = if passing.is_empty() { none } else { passing.get(each(0..passing.size)) }
+  comparison = Comparison {
+    uncovered: bare,
+    offers: copy all[..singles.size],
+    stacks: copy all[singles.size..],
+    cheapest: chosen.map(i => all[i]),
+  }
+
+  var rows = List<Text>(), advice = List<Text>()
+  for i, (premium, standing) in bids {
+    is_promising = standing is :across and not (chosen is some(at) and bids[at].0 <= premium)
+    is_nearest = i >= singles.size
+      and chosen is none
+      and bids[singles.size..i].all(((_, other)) => other.high > standing.high)
+      and bids[i..].all(((_, other)) => other.high >= standing.high)
+    if i < singles.size or chosen == i or is_promising or is_nearest {
+      rows.push("Cover{i} {standing.word}")
+    }
+
+    if is_promising {
+      advice.push(
+        "\"Cover{i}\" is undecided, and could be the cheapest. A higher --max-cells may decide it."
+      )
+    }
+  }
+
+  lines = render(Pool { catalog: [], reserves: 5000, target: 0.005 }, comparison, 2).lines()
+  cells = lines[7..7 + rows.size].map(line => line.words().list())
+  expect cells.map(row => "{row[0]} {row[5]}") == rows
+  expect lines[7 + rows.size] == ""
+  expect lines[8 + rows.size]
+    == if chosen is some(at) {
+      "The cheapest offer that passes is \"Cover{at}\", at {bids[at].0}.00."
+    } else {
+      "No offer passes."
+    }
+
+  expect lines[9 + rows.size..].join("\n") == advice.join("\n")
+}
+
 // Floods as pairs of cents and hundredths of a yearly rate.
 type Floods = List<(u8, u8)> where it.size <= 3
 type Thousandths = Int where 0 <= it <= 999
