@@ -4,6 +4,7 @@ import unicode
 import ./amounts { Money, Rate, Share, has_extra_places }
 import ./comparison { Flood, no_cover_name }
 import ./contract { Contract, Offer }
+import ./stacks { StackSize }
 
 pub data BadInput { message: Text }
 
@@ -124,7 +125,7 @@ pub fn read_catalog(text: Str) -> List<Flood> {
   floods
 }
 
-pub fn read_offers(text: Str) -> List<Offer> {
+pub fn read_offers(text: Str, stack_size: StackSize = 1) -> List<Offer> {
   var reader = open_table<OfferRow>(text), offers = List<Offer>(), names = Set<Text>()
 
   // Ignoring a term, such as a yearly cap, would overstate the cover.
@@ -140,6 +141,13 @@ pub fn read_offers(text: Str) -> List<Offer> {
     seen = appearance(name)
     if seen == no_cover_name {
       fail BadInput { message: "line {reader.line}: \"{seen}\" is the row for the pool alone" }
+    }
+
+    if stack_size > 1 and seen.words().has("+") {
+      fail BadInput {
+        message: "line {reader.line}: \"{seen}\" could be taken for a stack, "
+          + "since its plus sign stands alone",
+      }
     }
 
     if names.has(seen) {

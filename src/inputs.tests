@@ -5,8 +5,8 @@ fn catalog_error(text: Str) -> Text {
   "accepted"
 }
 
-fn offers_error(text: Str) -> Text {
-  _ = read_offers(text) catch e { return "{e}" }
+fn offers_error(text: Str, stack_size: StackSize = 1) -> Text {
+  _ = read_offers(text, stack_size) catch e { return "{e}" }
   "accepted"
 }
 
@@ -247,6 +247,27 @@ test "offers are accepted just when a reader can tell every row's name from the 
 
   are_distinct = Set.of(seen + ["", "(no cover)"]).size == 4
   expect (offers_error(header + rows.join("")) == "accepted") == are_distinct
+}
+
+test "a plus sign that stands alone in a name is refused, but only if offers are stacked" {
+  (name, seen) = each(
+    ("A + B", "A + B"),
+    ("+", "+"),
+    ("+ B", "+ B"),
+    ("A+ Re +", "A+ Re +"),
+    ("A\u{a0}+\u{2003}B", "A + B"),
+    ("A \u{200b}+\u{200e} B", "A + B"),
+  )
+  text = header + "Harbor,1,1,1,1\n{name},2,2,2,1\n"
+  expect offers_error(text, stack_size: each(2, 10))
+    == "line 3: \"{seen}\" could be taken for a stack, since its plus sign stands alone"
+  expect offers_error(text, stack_size: 1) == "accepted"
+}
+
+test "a plus sign may be part of a word in a name" {
+  // The report shows a tab as U+FFFD, and not as a space.
+  name = each("A+ Re", "A +B", "A+B", "A ++ B", "A\u{200b}+\u{200b}B", "A\t+\tB")
+  expect offers_error(header + "{name},1,1,1,1\n", stack_size: 2) == "accepted"
 }
 
 test "a column that's given twice is refused, whatever its case" {
