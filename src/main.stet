@@ -1,7 +1,7 @@
-// floodpool CATALOG OFFERS --reserves AMOUNT --target CHANCE [--max-cells N]
+// floodpool CATALOG OFFERS --reserves AMOUNT --target CHANCE [--max-cells N] [--stack N]
 //
 // Brackets a flood pool's chance of exhausting its reserves in a year under each offer of cover,
-// and names the cheapest offer that meets its target.
+// and names the cheapest offer, or stack of offers, that meets its target.
 import cli
 import io
 import system
@@ -10,6 +10,7 @@ import ./comparison { Pool }
 import ./grid { most_cells }
 import ./inputs
 import ./report
+import ./stacks { StackSize, find_stacks, most_stacks }
 
 // The amount in --reserves, which is read more strictly than Money is.
 data Reserves { amount: Money }
@@ -39,6 +40,7 @@ data Options {
   reserves: Reserves,  // what the pool holds, before any premium
   target: Target,  // the highest acceptable yearly chance of exhausting it, such as 0.005
   max_cells: MaxCells = 100_000,  // the most cells that a grid may have
+  stack: StackSize = 1,  // the most offers that may be bought together
 }
 
 Options is cli.Cli {
@@ -68,26 +70,42 @@ fn read_table<T: Owned, E: Shown>(file: cli.File, parse: fn(Str) -> T fails E) -
 }
 
 fn run(options: Options) -> Exit {
-  // The exit code says that an offer passes exactly when one's pessimistic bound, for the reserves
-  // that were given, meets the target that was given.
+  // The exit code says that an offer passes exactly when an offer's or a stack's pessimistic bound,
+  // for the reserves that were given, meets the target that was given.
   claim if succeeds {
-    last Pool.compare(judged, _, _) returned found
+    last Pool.compare(judged, _, _, _) returned found
       and judged.reserves == options.reserves.amount
       and judged.target == options.target
       and result.code
-        == if found.offers.any(offer => offer.bracket.high <= options.target) { 0 } else { 1 }
+        == if (found.offers + found.stacks).any(each => each.bracket.high <= options.target) {
+          0
+        } else {
+          1
+        }
   }
 
   // The comparison is of all that was read from the two files, with the limit that was given.
-  claim before Pool.compare(judged, listed, limit) {
+  claim before Pool.compare(judged, listed, limit, _) {
     limit == options.max_cells
       and (last inputs.read_catalog returned floods and identical(judged.catalog, floods))
       and (last inputs.read_offers returned parsed and listed == parsed)
   }
 
+  // It's also of all the stacks that those offers make, for the reserves and size that were given.
+  claim before Pool.compare(_, listed, _, stacked) {
+    last find_stacks(searched, reserves, size) returned found
+      and searched == listed
+      and reserves == options.reserves.amount
+      and size == options.stack
+      and stacked == found
+  }
+
   // The report is of that comparison, and a run that fails never exits as if it had an answer.
-  claim before report.render(shown, results) {
-    last Pool.compare(judged, _, _) returned found and identical(shown, judged) and results == found
+  claim before report.render(shown, results, size) {
+    last Pool.compare(judged, _, _, _) returned found
+      and identical(shown, judged)
+      and results == found
+      and size == options.stack
   }
 
   claim if succeeds {
@@ -97,11 +115,19 @@ fn run(options: Options) -> Exit {
   claim if fails { fails Failure { exit: :bad_input | :output_lost, .. } }
 
   catalog = read_table(options.catalog, inputs.read_catalog)
-  offers = read_table(options.offers, inputs.read_offers)
+  offers = read_table(options.offers, text => inputs.read_offers(text, options.stack))
   pool = Pool { catalog, reserves: options.reserves.amount, target: options.target }
-  comparison = pool.compare(offers, options.max_cells)
+  stacks = find_stacks(offers, pool.reserves, options.stack) catch _ {
+    fail Failure {
+      exit: :bad_input,
+      message: "there are more than {most_stacks.with_commas()} stacks, "
+        + "so lower --stack or list fewer offers",
+    }
+  }
 
-  io.write_stdout(report.render(pool, comparison)) catch e {
+  comparison = pool.compare(offers, options.max_cells, stacks)
+
+  io.write_stdout(report.render(pool, comparison, options.stack)) catch e {
     fail Failure { exit: :output_lost, message: "the report is incomplete: {e.text()}" }
   }
 
