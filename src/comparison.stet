@@ -89,6 +89,11 @@ fn cheapest_passing(assessed: [Assessment], target: Chance) -> Assessment? {
     .min_by(each => (each.cover.premium, each.bracket.high))
 }
 
+// Whether one of these passes for less than `premium`.
+spec fn undercuts(assessed: [Assessment], premium: Money, target: Chance) -> Bool {
+  any each in assessed { each.bracket.high <= target and each.cover.premium < premium }
+}
+
 // Assesses the stacks in order, until one costs more than an offer or a stack that passes.
 fn Pool.assess_stacks(
   self,
@@ -96,9 +101,30 @@ fn Pool.assess_stacks(
   offers: [Assessment],
   max_cells: CellCount,
 ) -> List<Assessment> {
+  proved require is_by_premium(stacks)
+  claim result.size <= stacks.size and Pool.assess.calls.size == result.size
+  claim every i, each in result { each.cover == stacks[i].cover }
+  claim every each in result { @is_bracket_for(each.cover.contracts, each.bracket) }
+  claim before bounds.refine(_, _, target, limit) { target == @target and limit == max_cells }
+  claim every i, stack in stacks {
+    (i >= result.size)
+      == (undercuts(offers, stack.cover.premium, @target)
+        or undercuts(result, stack.cover.premium, @target))
+  }
+
   var assessed = List<Assessment>()
   var lowest_passing = cheapest_passing(offers, @target)?.cover.premium
-  for stack in stacks {
+  for at, stack in stacks {
+    invariant assessed.size == at
+    invariant every premium: Money {
+      (lowest_passing is some(lowest) and lowest < premium)
+        == (undercuts(offers, premium, @target) or undercuts(assessed, premium, @target))
+    }
+
+    invariant every i in 0..at {
+      not (lowest_passing is some(lowest) and lowest < stacks[i].cover.premium)
+    }
+
     if lowest_passing is some(premium) and stack.cover.premium > premium { break }
 
     assessment = @assess(stack.cover, max_cells)

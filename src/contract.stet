@@ -24,6 +24,11 @@ pub spec fn Contract.promised(self, cost: Money) -> Int {
 
 // The reinsurer's share, in billionths, of the cent that takes a cost from `level` to one more.
 pub fn Contract.share_at(self, level: Money) -> Int {
+  claim never panics
+  claim every next: Money {
+    if next.units == level.units + 1 { result == @promised(next) - @promised(level) }
+  }
+
   if level >= @retention and level - @retention < @limit { @share.units } else { 0 }
 }
 
