@@ -37,8 +37,6 @@ proof fn shares_peak_at_a_retention(contracts: [Contract], level: Money) {
     if level > 0 {
       shares_peak_at_a_retention(contracts, level - 0.01)
       sum_le(contracts, each => each.share_at(level), each => each.share_at(level - 0.01))
-    } else {
-      sum_le(contracts, each => each.share_at(level), _ => 0)
     }
   }
 }

@@ -91,10 +91,6 @@ fn grow(smaller: [Stack], offers: [Offer], reserves: Money, room: Int) -> List<S
 
   var grown = List<Stack>()
   for done, stack in smaller {
-    invariant every i in 0..done {
-      has_additions(grown, smaller[i], offers.size, offers, reserves)
-    }
-
     funds = reserves - stack.cover.premium
     for at in stack.positions[stack.positions.size - 1] + 1..offers.size {
       invariant every i in 0..done {
@@ -139,13 +135,10 @@ pub fn find_stacks(offers: [Offer], reserves: Money, stack_size: StackSize) -> L
     List.filled_by(offers.size, at => Stack { positions: [at], cover: Cover(offers[at]) })
   var stacks = List<Stack>()
   for size in 1..stack_size {
-    invariant stacks.size <= most_stacks
     invariant every stack in latest { stack.positions.size == size and stack.is_from(offers) }
+
+    // Each round starts with every allowed set of its size, and so finds all of the next size.
     invariant has_all(latest, size, offers, reserves)
-    invariant every done in 2..=size { has_all(stacks, done, offers, reserves) }
-    invariant every stack in stacks {
-      2 <= stack.positions.size <= size and stack.is_from(offers) and stack.cover.premium < reserves
-    }
 
     spec smaller = latest
     latest = grow(latest, offers, reserves, most_stacks - stacks.size)

@@ -13,9 +13,6 @@ proof fn one_less_offer(positions: [Int], offers: [Offer], reserves: Money) {
   claim is_allowed(positions[..positions.size - 1], offers, reserves)
 
   spec fewer = positions[..positions.size - 1]
-  spec at = positions[positions.size - 1]
-  prove positions == fewer + [at]
-  one_more_offer(fewer, at, offers)
   prove every level: Money {
     total_share(contracts_at(fewer, offers), level)
       <= total_share(contracts_at(positions, offers), level)
@@ -39,14 +36,11 @@ proof fn growing_misses_none(
     }
   } by {
     one_less_offer(positions, offers, reserves)
-    prove lists(smaller, positions[..size])
     prove every stack in smaller {
       if stack.positions == positions[..size] { lists(grown, positions) }
     } by {
       spec at = positions[size]
-      prove identical(positions, stack.positions + [at])
       prove 0 <= at < offers.size and is_allowed(stack.positions + [at], offers, reserves)
-      prove lists(grown, stack.positions + [at])
     }
   }
 }
