@@ -1,7 +1,8 @@
 # Flood Pool Loss Bounds
 
 `floodpool` brackets an insurance pool's chance of exhausting its reserves in a year, under each
-offer of reinsurance, and names the cheapest offer that meets the pool's safety target.
+offer of reinsurance, and names the cheapest offer, or stack of offers, that meets the pool's safety
+target.
 
 ## Running it
 It needs Linux with the GNU C library, and a C compiler to build. Keep the folder
@@ -30,8 +31,53 @@ The true chance is between the optimistic and the pessimistic bound. An offer **
 pessimistic bound is at most the target, **fails** if the optimistic one is above it, and is otherwise
 **undecided**, which doesn't count as passing.
 
-The exit code is 0 if an offer passes, 1 if none does, 2 for a bad option or file, and 3 if the report
-couldn't be written.
+The exit code is 0 if an offer or a stack passes, 1 if none does, 2 for a bad option or file or too many
+stacks, and 3 if the report couldn't be written.
+
+## Stacking offers
+With `--stack N`, from 1 to 10, the pool may also buy up to N offers together. The default is 1.
+
+    out/floodpool example/floods.csv example/layers.csv --reserves 8000000 --target 0.005 --stack 3
+
+```text
+Catalog:  8 floods
+Reserves: 8,000,000.00
+Target:   at most a 0.005000000 chance of exhausting the reserves in a year
+Stacks:   11 of up to 3 offers
+
+Offer                      Premium   Optimistic  Pessimistic  Grid step  Verdict
+(no cover)                    0.00  0.016891382  0.016974517  10,000.00  fails
+Harbor layer            340,000.00  0.002039722  0.002043643  10,000.00  passes
+First                   150,000.00  0.005801489  0.005842448  10,000.00  fails
+Second                   95,000.00  0.017054519  0.017113682  10,000.00  fails
+Third                    55,000.00  0.017002600  0.017055344  10,000.00  fails
+Top                      30,000.00  0.016943118  0.017003847  10,000.00  fails
+First + Second + Third  300,000.00  0.002037728  0.002042018  10,000.00  passes
+
+The cheapest offer that passes is "First + Second + Third", at 300,000.00.
+```
+
+A **stack** is a set of 2 to N different offers for which both of these are true:
+- Their premiums add to less than the reserves.
+- On no part of any possible cost do their shares add to more than 1. An offer's layer runs from its
+  retention to its retention plus its limit. Layers may touch or leave gaps. So 0.4 and 0.6 of one layer
+  may be stacked, but three shares of 0.4 may not.
+
+Each offer in a stack pays what it would pay alone, from the flood's whole cost, rounded down to a cent
+by itself. The stack is judged as one offer, at the sum of their premiums. Its name is theirs, in the
+file's order, joined by " + ".
+
+The choice is the passing offer or stack with the lowest premium, and then the lower pessimistic bound.
+If that's still a tie, a single offer comes before a stack, and stacks go by **stack order**: the lower
+premium, then fewer offers, then the file's order at the first offer in which they differ.
+
+The "Stacks:" line counts every stack, but only these get a row, in stack order:
+- The chosen one.
+- Each undecided one that could be the cheapest.
+- If nothing passes, the first with the lowest pessimistic bound.
+
+With N above 1, the run is refused if there are more than 10,000 stacks, or if a plus sign stands alone
+as a word in an offer's name. "A+ Re" is fine.
 
 ## The files
 Both are CSV with a header. Amounts are plain numbers with at most two decimal places.
@@ -75,6 +121,11 @@ A catalog of a million floods and five offers typically takes under a second. Ti
 times the number of different rounded losses, so an offer very close to the target can take half a
 minute at the default limit, and a hundred times that with ten times the cells.
 
+Stacks are bracketed from the cheapest up, and none that costs more than something that passes. Each
+takes about as long as an offer, so if nothing passes, 8,000 stacks on 50,000 floods take over two
+minutes. They're all counted first, which takes a second or two for 20,000 offers, and grows with the
+square of their number.
+
 ## What's proved, and what's tested
 The proofs run from the catalog, once it's read, to the call of the C code, and from that code's answer
 to the report's closing lines. Nothing is proved about the C code itself, so **that the true chance lies
@@ -84,13 +135,18 @@ between the bounds is only tested.**
 - **The catalog.** One that's accepted gives as many floods as it has rows. That each has the rate and
   cost in its cells is only tested.
 - **Splitting.** A flood's retained and reinsured amounts add exactly to its cost. The reinsured amount
-  is what the contract promises, less any fraction of a cent.
+  is what the contract promises, less any fraction of a cent. Under a stack, each reinsurer pays what
+  it would alone, and what the pool retains is never negative, and makes up exactly the rest.
+- **Finding stacks.** Unless the run is refused, every set of offers that the rules allow is found, and
+  no other. Each has just its offers' contracts, and the sum of their premiums. That none is counted
+  twice, and that the run is refused only above 10,000, are only tested.
 - **The grid.** Its cells are exactly the multiples of its step that the pool survives. Whatever losses
   a year brings, rounding them up never hides that they exhaust the funds, and rounding them down never
   makes it seem that they do.
 - **Each offer's bounds.** Each comes from a run of the C code on a grid made for the reserves less that
   offer's premium, and is all the probability that the run didn't place on the grid, rounded outward.
-  If the premium leaves nothing, both are 1. The same holds for the pool with no cover.
+  If the premium leaves nothing, both are 1. The same holds for the pool with no cover, and for each
+  stack that's bracketed. So do the next three points.
 - **What that run is given.** It gets the pool's part of every flood under that offer's contract, except
   those whose rate or rounded loss is zero, and nothing else. For the pessimistic bound, losses are
   rounded up and the C code is asked to understate the chance of survival. For the optimistic one, they
@@ -104,17 +160,20 @@ between the bounds is only tested.**
   the finest step of 1, 2 or 5 times a power of ten that fits that limit, at a step that rounds no loss
   that can happen, or with bounds 0.000000001 apart. No grid is tried after one whose bounds are that
   close.
-- **The verdict.** A row says "passes" exactly when its pessimistic bound meets the target. The chosen
-  offer passes, no offer that passes has a lower premium, and one is chosen if any passes. No offer at
+- **The verdict.** A row says "passes" exactly when its pessimistic bound meets the target. The choice
+  passes, no offer or stack that passes has a lower premium, and one is chosen if any passes. None at
   the same premium has a lower pessimistic bound. An offer whose premium takes all the reserves is never
-  chosen.
+  chosen. A stack goes unbracketed exactly when it costs more than the choice.
 - **The report.** Its table is made from a row for the pool alone and one for each offer, under that
-  offer's name. The first closing line names the chosen offer, or says that none passes. The second says
-  that the pool meets its target with no cover exactly when that row passes. How names and amounts are
-  spelled, and what the later lines say, are only tested.
-- **The command.** Every flood and offer that was read is compared, for the reserves, target and limit
-  that were given, and the report is made from that comparison. Once it's written, the exit code is 0 if
-  an offer passes, and otherwise 1. A refused file or a lost report never gives either code.
+  offer's name. A stack has a row if it's chosen, or is undecided and could be the cheapest. If nothing
+  passes, so does one with the lowest pessimistic bound. The first closing line names the choice, or
+  says that none passes. The second says that the pool meets its target with no cover exactly when that
+  row passes. How names and amounts are spelled, that no other stack has a row, and what the later lines
+  say, are only tested.
+- **The command.** Every flood and offer that was read is compared, along with their stacks, for the
+  reserves, target and limits that were given, and the report is made from that comparison. Once it's
+  written, the exit code is 0 if an offer or a stack passes, and otherwise 1. A refused file, too many
+  stacks or a lost report never gives either code.
 
 ### Checked at run time
 The program stops with no report unless the C code returns one probability from 0 to 1 for each cell,
@@ -128,12 +187,16 @@ those that it rounded down add up to at most 1, and the bounds from all the grid
 - **The whole bracket.** It's compared with a slow model on generated pools of up to five floods. Some
   take one grid, and others are made to take several, of up to 20,000 cells. The built program is
   compared with 60-digit closed forms, on inputs of up to a million floods and ten million cells.
+- **Stacks as a whole.** On up to seven generated offers, the stacks and their order are compared with a
+  slow model that tries every set on every cent. On up to five, each stack's bracket is compared with
+  the model's chance and with that of one equivalent offer, and the choice with bracketing them all. The
+  built program is compared with closed forms, on 50,000 floods and on 10,000 stacks.
 - **Reading the catalog.** Generated catalogs, with repeated rows and their columns in every order, are
   read back row for row. In each such order, a cost with commas is read as what it means or refused, so
   long as its row has a rate. The rule on a split cost is tried on cells of each shape.
 - **The closing lines as a whole.** Generated reports, with tied premiums and every verdict, are read
   back, and may have no closing line that the table's rows don't bear out.
-- **The rest:** reading the options and offers, taking the earlier of two equal offers, that refining
-  ends and narrows a decided bracket to 1%, and that no grid could bring the bounds on a risk closer
-  than 0.000000001. So are the report's heading and layout, a row's premium, optimistic bound and step,
-  whether it says "fails" or "undecided", and the advice on `--max-cells`.
+- **The rest:** reading the options and offers, refusing a lone plus sign, breaking a tie between equal
+  bounds, that refining ends and narrows a decided bracket to 1%, and that no grid could bring the bounds
+  on a risk closer than 0.000000001. So are the report's heading and layout, a row's premium, optimistic
+  bound and step, whether it says "fails" or "undecided", and the advice on `--max-cells`.

@@ -17,18 +17,22 @@ def poisson_tail(rate, count):
     return 1 - fewer
 
 
-def check(floods, reserves, target, max_cells, exact, width):
-    """Checks that the pool's bracket with no cover holds `exact`, and is at most `width` wide."""
+def run_on(floods, layers, options, timeout=None):
+    """Runs the program on floods of (rate, cents), and layers of (premium, retention, limit)."""
     with open("floods.csv", "w") as catalog:
         catalog.write("rate,cost\n")
         catalog.writelines(f"{rate},{cents // 100}.{cents % 100:02}\n" for rate, cents in floods)
     with open("offers.csv", "w") as offers:
         offers.write("name,premium,retention,limit,share\n")
+        offers.writelines(f"L{i},{p},{r},{limit},1\n" for i, (p, r, limit) in enumerate(layers))
 
-    options = ["--reserves", reserves, "--target", target, "--max-cells", str(max_cells)]
-    run = subprocess.run(
-        [os.environ["PROGRAM"], "floods.csv", "offers.csv", *options], capture_output=True, text=True
-    )
+    command = [os.environ["PROGRAM"], "floods.csv", "offers.csv", *options.split()]
+    return subprocess.run(command, capture_output=True, text=True, timeout=timeout)
+
+
+def check(floods, reserves, target, max_cells, exact, width):
+    """Checks that the pool's bracket with no cover holds `exact`, and is at most `width` wide."""
+    run = run_on(floods, [], f"--reserves {reserves} --target {target} --max-cells {max_cells}")
     assert run.returncode == 1 and run.stderr == "", run
     row = next(line for line in run.stdout.splitlines() if line.startswith("(no cover)"))
     low, high = map(Decimal, row.split()[3:5])
@@ -71,3 +75,38 @@ check(
     [("0.5", 3_333_333), ("1e-30", 1)],
     "99999.99", "0.005", 10_000_000, poisson_tail(Decimal("0.5"), 3), "1e-9",
 )
+
+
+def check_stack(run, code, count_line, size, exact):
+    """Checks that the one stack shown is of the first `size` layers, and closely holds `exact`."""
+    assert run.returncode == code and run.stderr == "", run
+    lines = run.stdout.splitlines()
+    assert lines[3] == count_line, lines[3]
+    [row] = [line for line in lines if line.startswith("L") and " + " in line]
+    assert row.split("  ")[0] == " + ".join(f"L{i}" for i in range(size)), row
+    low, high = map(Decimal, row.split()[-4:-2])
+    assert low <= exact <= high <= low + Decimal("1e-9"), (row, exact)
+
+
+# 50,000 floods and eleven layers. Any nine layers let the pool survive three floods, and no eight
+# do, so nearly all the stacks have to be bracketed.
+run = run_on(
+    [("0.00001", 120_000_000 + i) for i in range(50_000)],
+    [(1000 + i, 100_000 * i, 100_000) for i in range(11)],
+    "--reserves 1000000 --target 0.005 --stack 10",
+)
+check_stack(run, 0, "Stacks:   2,035 of up to 10 offers", 9, poisson_tail(Decimal("0.5"), 4))
+
+# The most stacks, none of which passes. Only with three layers does the pool survive a flood.
+premiums = [0] + [1] * 38 + [999] * 120
+run = run_on(
+    [("0.5", 125_000)],
+    [(premium, 100 * i, 100) for i, premium in enumerate(premiums)],
+    "--reserves 1000 --target 0.005 --stack 3",
+)
+check_stack(run, 1, "Stacks:   10,000 of up to 3 offers", 3, poisson_tail(Decimal("0.5"), 2))
+
+# There would be over 10^16 stacks, and the first 10,000 offers are in none of them.
+layers = [(1, 0, 1000)] * 10_000 + [(1, i, 1) for i in range(200)]
+run = run_on([("0.5", 100)], layers, "--reserves 1000 --target 0.005 --stack 10", timeout=30)
+assert run.returncode == 2 and run.stdout == "" and "lower --stack" in run.stderr, run

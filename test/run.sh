@@ -1,5 +1,5 @@
 #!/bin/sh
-# Runs the built program, $PROGRAM, on the example in README.md, and tries each exit code.
+# Runs the built program, $PROGRAM, on the examples in README.md, and tries each exit code.
 set -eu
 project=$(dirname "$0")/..
 
@@ -17,6 +17,10 @@ expect_exit() {
 
 expect_exit 0 --reserves 8000000 --target 0.005
 diff "$project/example/report.txt" out
+
+"$PROGRAM" "$project/example/floods.csv" "$project/example/layers.csv" \
+  --reserves 8000000 --target 0.005 --stack 3 > out
+diff "$project/example/stacked.txt" out
 
 expect_exit 1 --reserves 1000000 --target 0.005
 grep -qx 'No offer passes.' out
