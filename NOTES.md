@@ -1,14 +1,22 @@
 # Notes
 
 ## Open questions about the spec
-None.
+**What should happen when an offer's layer starts below the deductible?** The ticket has the members pay
+the first AMOUNT, and each offer pay what it pays today. Both would then pay for the part between the
+retention and the deductible, which breaks rule 1. With a deductible of 60,000, a flood of 400,000 and
+all of a layer of 350,000 above 50,000, the pool would retain −10,000. With a limit of 100,000 it would
+retain 240,000, though nobody else pays any of the 250,000 above the layer.
+
+For now rule 1 wins. The members pay in full, and the offer is credited only for the part of its layer
+above the deductible, so the pool retains 0 and 250,000. The offer keeps its premium, its row and its
+stacks, and the report doesn't point it out. Should it, or should such an offer be refused?
 
 ## Rules that must always hold
 1. No part of a flood's cost is recovered twice. What the pool retains is never negative, and with what
-   each reinsurer pays it adds exactly to the cost. No reinsurer is credited with more than its contract
-   promises.
-2. The true chance of exhausting the reserves, under an offer or a stack, lies between the two bounds
-   that are reported.
+   the members and each reinsurer pay it adds exactly to the cost. No reinsurer is credited with more
+   than its contract promises.
+2. The true chance of exhausting the reserves, under an offer, a stack or no cover, and with any
+   deductible, lies between the two bounds that are reported.
 3. Probability beyond the end of the grid is always counted against the pool.
 4. An offer or a stack passes only when its pessimistic bound meets the target.
 5. What the report names passes, and no offer or stack that passes is cheaper. If any passes, one is
@@ -19,6 +27,10 @@ None.
 
 ## Other rules
 - The premium is paid out of the reserves, and losses that equal what's left exhaust them.
+- The members pay the deductible on every flood, or its whole cost if that's less, under every offer and
+  stack and with no cover. Retentions are still measured from the bottom of the whole cost.
+- Where a layer starts below the deductible, it's the offer's share of the part above that's rounded
+  down to a cent.
 - "Cheapest" means the lowest premium, not the premium less expected recoveries.
 - A contract applies to each flood separately, however many there are in the year. An offers file with a
   column for a yearly cap or a reinstatement is refused.
@@ -56,4 +68,4 @@ None.
 - Column names may be in any order and any case, and spaces around a cell are ignored. An amount in a
   file is never rounded, and is refused if it has an exponent or a thousands separator.
 - A third decimal place in an amount is refused even if it's 0, since 250.000 may mean 250,000. That
-  goes for `--reserves` too.
+  goes for `--reserves` and `--deductible` too.
