@@ -35,7 +35,7 @@ pub data Comparison {
 spec fn Pool.retains(self, losses: [Loss], contracts: [Contract]) -> Bool {
   losses.size == @catalog.size and every i, flood in @catalog {
     identical(losses[i].rate, flood.rate)
-      and losses[i].amount.units + recovered(contracts, flood.cost) == flood.cost.units
+      and losses[i].amount.units + recovered(contracts, flood.cost, 0) == flood.cost.units
   }
 }
 

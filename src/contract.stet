@@ -9,7 +9,8 @@ pub const no_cover = Contract { premium: 0, retention: 0, limit: 0, share: 0 }
 
 pub data Offer { name: Text, contract: Contract }
 
-pub data Split { retained: Money, reinsured: Money }
+// The members pay `deducted`, the pool `retained`, and its reinsurers `reinsured`.
+pub data Split { deducted: Money = 0, retained: Money, reinsured: Money }
 
 // What the contract promises for a flood, exactly, in billionths of a cent.
 pub spec fn Contract.promised(self, cost: Money) -> Int {
@@ -32,18 +33,31 @@ pub fn Contract.share_at(self, level: Money) -> Int {
   if level >= @retention and level - @retention < @limit { @share.units } else { 0 }
 }
 
-pub fn Contract.split(self, cost: Money) -> Split {
+// The members pay the cost up to `deductible`. The layer stays where it is, so any of it that's
+// below the deductible is already paid for, and isn't recovered again.
+pub fn Contract.split(self, cost: Money, deductible: Money = 0) -> Split {
   claim never panics
-  claim result.retained.units + result.reinsured.units == cost.units
+  claim result.deducted == min(cost, deductible)
+  claim result.deducted.units + result.retained.units + result.reinsured.units == cost.units
 
-  // The reinsurer pays what it promised, and the pool bears any fraction of a cent.
-  claim 0 <= @promised(cost) - result.reinsured.units * 1_000_000_000 < 1_000_000_000
+  // The reinsurer pays what it promised for the rest, and the pool bears any fraction of a cent.
+  spec owed = @promised(cost) - @promised(min(cost, deductible))
 
-  // The pool never counts on more than the limit, or on help with the part below its retention.
+  claim 0 <= owed - result.reinsured.units * 1_000_000_000 < 1_000_000_000
+
+  // A deductible that doesn't reach the layer takes nothing off that promise.
+  claim if deductible <= @retention { owed == @promised(cost) }
+
+  // The pool never counts on more than the limit, or on help with a part that's above the
+  // deductible and outside the layer.
   claim result.reinsured <= @limit
-  claim result.retained >= min(cost, @retention)
+  claim result.retained.units >= min(cost, @retention).units - deductible.units
+  claim result.retained.units >= cost.units - max(deductible.units, @retention.units + @limit.units)
 
-  in_layer = min(max(cost - @retention, 0), @limit)
+  deducted = min(cost, deductible)
+  in_layer = @layer_below(cost) - @layer_below(deducted)
   reinsured = in_layer.mul_div(@share.units, 1_000_000_000, :floor) else never
-  Split { retained: cost - reinsured, reinsured }
+  Split { deducted, retained: cost - deducted - reinsured, reinsured }
 }
+
+fn Contract.layer_below(self, level: Money) -> Money { min(max(level - @retention, 0), @limit) }

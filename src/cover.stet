@@ -75,8 +75,8 @@ pub fn Cover.plus(self, offer: Offer) -> Cover {
 }
 
 // What the reinsurers pay for a flood, in cents, if each pays what it would alone.
-pub spec fn recovered(contracts: [Contract], cost: Money) -> Int {
-  contracts.sum(each => each.split(cost).reinsured.units)
+pub spec fn recovered(contracts: [Contract], cost: Money, deductible: Money) -> Int {
+  contracts.sum(each => each.split(cost, deductible).reinsured.units)
 }
 
 spec fn total_promised(contracts: [Contract], cost: Money) -> Int {
@@ -94,31 +94,37 @@ proof fn one_more_cent(contracts: [Contract], cost: Money) {
   if not contracts.is_empty() { one_more_cent(contracts[..contracts.size - 1], cost) }
 }
 
-proof fn promises_fit_the_cost(contracts: [Contract], cost: Money) {
-  require can_share(contracts)
-  claim total_promised(contracts, cost) <= cost.units * 1_000_000_000
+// What's promised for the part of a cost above `level` is no more than that part.
+proof fn promises_fit_the_cost(contracts: [Contract], cost: Money, level: Money) {
+  require can_share(contracts) and level <= cost
+  claim total_promised(contracts, cost) - total_promised(contracts, level)
+    <= (cost.units - level.units) * 1_000_000_000
   decreases cost.units
 
   one_more_cent(contracts, cost)
-  if cost > 0 { promises_fit_the_cost(contracts, cost - 0.01) }
+  if cost > level { promises_fit_the_cost(contracts, cost - 0.01, level) }
 }
 
-proof fn payments_fit_the_promises(contracts: [Contract], cost: Money) {
-  claim 0 <= recovered(contracts, cost) * 1_000_000_000 <= total_promised(contracts, cost)
+proof fn payments_fit_the_promises(contracts: [Contract], cost: Money, deductible: Money) {
+  claim 0
+    <= recovered(contracts, cost, deductible) * 1_000_000_000
+    <= total_promised(contracts, cost) - total_promised(contracts, min(cost, deductible))
 
   if not contracts.is_empty() {
-    payments_fit_the_promises(contracts[..contracts.size - 1], cost)
+    payments_fit_the_promises(contracts[..contracts.size - 1], cost, deductible)
   }
 }
 
-pub fn Cover.split(self, cost: Money) -> Split {
+pub fn Cover.split(self, cost: Money, deductible: Money = 0) -> Split {
   // No part of the cost is recovered twice, or else what's retained would fall below zero.
   claim never panics
-  claim result.reinsured.units == recovered(@contracts, cost)
-  claim result.retained.units + result.reinsured.units == cost.units
+  claim result.deducted == min(cost, deductible)
+  claim result.reinsured.units == recovered(@contracts, cost, deductible)
+  claim result.deducted.units + result.retained.units + result.reinsured.units == cost.units
 
-  proof promises_fit_the_cost(@contracts, cost)
-  proof payments_fit_the_promises(@contracts, cost)
-  reinsured = Money.units(@contracts.sum(each => each.split(cost).reinsured.units))
-  Split { retained: cost - reinsured, reinsured }
+  deducted = min(cost, deductible)
+  proof promises_fit_the_cost(@contracts, cost, deducted)
+  proof payments_fit_the_promises(@contracts, cost, deductible)
+  reinsured = Money.units(@contracts.sum(each => each.split(cost, deductible).reinsured.units))
+  Split { deducted, retained: cost - deducted - reinsured, reinsured }
 }

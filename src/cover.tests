@@ -48,6 +48,13 @@ test "each reinsurer pays from the whole cost, and is rounded down by itself" {
     == Split { retained: 0.01, reinsured: 0.02 }
 }
 
+test "with a deductible inside a stack's layers, each reinsurer pays only for the part above it" {
+  expect combined([layer(100, 100, 1), layer(200, 100, 1)])?.split(350, 220)
+    == Split { deducted: 220, retained: 50, reinsured: 80 }
+  expect combined([layer(0, 100, 0.5), layer(0, 100, 0.5)])?.split(0.04, 0.01)
+    == Split { deducted: 0.01, retained: 0.01, reinsured: 0.02 }
+}
+
 test "the largest amounts don't overflow" {
   most = Money.units(Int.max_value())
   expect combined([layer(1, most, 1), layer(most - 0.01, most, 1)]) is none
@@ -78,5 +85,26 @@ test "offers combine just when no cent is promised twice, and then split any cos
       layers.sum(((retention, limit, fifths)) => (cost - retention).clamp(0, limit) * fifths / 5)
     expect whole.split(Money.units(cost))
       == Split { retained: Money.units(cost - paid), reinsured: Money.units(paid) }
+  }
+}
+
+test "no cent is paid both by the members and by a reinsurer" (layers: Layers) {
+  cover = combined(layers.map(((retention, limit, fifths)) => {
+    layer(Money.units(retention), Money.units(limit), Share.units(fifths * 200_000_000))
+  })) else return
+
+  for cost in 0..12 {
+    for deductible in 0..13 {
+      left = List.filled_by(cost, cent => cent).filter(cent => cent >= deductible)
+      paid = layers.sum(((retention, limit, fifths)) => {
+        left.count(cent => 0 <= cent - retention < limit) * fifths / 5
+      })
+
+      expect cover.split(Money.units(cost), Money.units(deductible)) == Split {
+        deducted: Money.units(cost - left.size),
+        retained: Money.units(left.size - paid),
+        reinsured: Money.units(paid),
+      }
+    }
   }
 }
