@@ -11,8 +11,9 @@ import ./stacks { Stack, is_by_premium }
 pub data Flood { rate: Rate, cost: Money }
 pub Flood is csv.Csv
 
-// `target` is the highest yearly chance of exhausting its reserves that the pool accepts.
-pub data Pool { catalog: List<Flood>, reserves: Money, target: Chance }
+// `target` is the highest yearly chance of exhausting its reserves that the pool accepts. Its
+// members pay each flood's cost up to `deductible`.
+pub data Pool { catalog: List<Flood>, reserves: Money, target: Chance, deductible: Money = 0 }
 
 // `step` is none if the premium alone exhausts the reserves, so that no grid was needed.
 // `is_finest` says that no higher limit on cells would give a finer grid.
@@ -35,14 +36,18 @@ pub data Comparison {
 spec fn Pool.retains(self, losses: [Loss], contracts: [Contract]) -> Bool {
   losses.size == @catalog.size and every i, flood in @catalog {
     identical(losses[i].rate, flood.rate)
-      and losses[i].amount.units + recovered(contracts, flood.cost, 0) == flood.cost.units
+      and losses[i].amount.units + recovered(contracts, flood.cost, @deductible)
+        == max(flood.cost.units - @deductible.units, 0)
   }
 }
 
 fn Pool.retained_losses(self, cover: Cover) -> List<Loss> {
   claim @retains(result, cover.contracts)
 
-  @catalog.map(flood => Loss { amount: cover.split(flood.cost).retained, rate: flood.rate })
+  @catalog.map(flood => Loss {
+    amount: cover.split(flood.cost, @deductible).retained,
+    rate: flood.rate,
+  })
 }
 
 // Whether both ends of `bracket` are bounds for what the pool retains under these contracts, on

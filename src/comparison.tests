@@ -202,13 +202,14 @@ test "a pool that passes with no cover still has its stacks bracketed" {
 }
 
 // Judges some quotes together, as one offer that pays nothing toward floods that cost what the
-// quotes leave of them.
+// members and the quotes leave of them.
 fn Pool.assess_as_one(self, quotes: [Quote], max_cells: CellCount) -> Assessment {
   net = Pool {
     ..self,
+    deductible: 0,
     catalog: @catalog.map(flood => Flood {
       ..flood,
-      cost: Money.units(retained(flood.cost.units, quotes)),
+      cost: Money.units(retained(flood.cost.units, quotes, @deductible.units)),
     }),
   }
 
@@ -232,6 +233,7 @@ test "a stack is judged as one offer would be, and the choice is the best of all
   stack_size: StackSize,
   max_cells: u8,
   pick: u8,
+  drawn_deductible: u8,
 ) {
   quotes = layers.map(((premium, retention, limit, quarters)) => {
     Quote { premium, retention: retention * 30, limit: limit * 30, quarters }
@@ -240,7 +242,8 @@ test "a stack is judged as one offer would be, and the choice is the best of all
   var sets: List<List<Int>> = List.filled_by(quotes.size, at => [at])
   sets += all_stacks(quotes, reserves, stack_size)
   catalog = catalog_of(small_floods.map(((cost, rate)) => (Int(cost), rate)) + [(201, 10)])
-  var small = Pool { catalog, reserves: Money.units(reserves), target: 0 }
+  deductible = each(0, Money.units(drawn_deductible / 2))
+  var small = Pool { catalog, reserves: Money.units(reserves), target: 0, deductible }
   cells = Int(max_cells) + 1
 
   // The target is one that some offer or stack only just meets, or only just doesn't.
@@ -266,6 +269,9 @@ test "a stack is judged as one offer would be, and the choice is the best of all
   comparison = small.compare(offers, cells, find_stacks(offers, small.reserves, stack_size))
   expect comparison.cheapest?.cover.name == best.map(at => name_of(sets[at]))
 
+  alone = small.assess_as_one([], cells)
+  expect comparison.uncovered == Assessment { ..alone, cover: comparison.uncovered.cover }
+
   dearest = best.map(at => expected[at].cover.premium) else small.reserves
   expect comparison.stack_count == sets.size - quotes.size
   expect comparison.stacks.size
@@ -274,4 +280,20 @@ test "a stack is judged as one offer would be, and the choice is the best of all
     expect found.cover.name == name_of(sets[i]) and found.cover.premium == expected[i].cover.premium
     expect found == Assessment { ..expected[i], cover: found.cover }
   }
+}
+
+test "a deductible can let a cheaper offer pass, or the pool alone" {
+  offers = [offer("fair", 20, 500), offer("thin", 10, 995)]
+  (deductible, chosen, is_safe_alone): (Money, Str, Bool) =
+    each((0, "fair", false), (0.01, "fair", true), (5, "fair", true), (5.01, "thin", true))
+  comparison = Pool { ..pool, deductible }.compare(offers, 1000)
+  expect comparison.cheapest?.cover.name == chosen
+  expect (comparison.uncovered.bracket.high <= pool.target) == is_safe_alone
+}
+
+test "an offer doesn't pass by paying for what the members already pay" {
+  // Counting both the deductible and the whole layer would leave the pool 900, and not 1,200.
+  comparison = Pool { ..exposed, deductible: 400 }.compare([layer("low", 10, 100, 400)], 1000)
+  expect comparison.offers[0].bracket == Bracket { low: 0.009950166, high: 0.009950167 }
+  expect comparison.cheapest is none
 }

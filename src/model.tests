@@ -89,10 +89,11 @@ pub fn offers_of(quotes: [Quote]) -> List<Offer> {
 
 pub fn name_of(positions: [Int]) -> Text { positions.map(at => "ABCDEFGH"[at..at + 1]).join(" + ") }
 
-// Returns what the pool keeps of a flood, counting each reinsurer's part a cent at a time.
-pub fn retained(cost: Int, quotes: [Quote]) -> Int {
-  cents = List.filled_by(cost, cent => cent)
-  cost - quotes.sum(each => {
+// Returns what the pool keeps of a flood, counting each reinsurer's part a cent at a time. The
+// members pay the first `deductible` cents, and nobody pays for those again.
+pub fn retained(cost: Int, quotes: [Quote], deductible: Int) -> Int {
+  cents = List.filled_by(cost, cent => cent).filter(cent => cent >= deductible)
+  cents.size - quotes.sum(each => {
     cents.count(cent => 0 <= cent - each.retention < each.limit) * each.quarters / 4
   })
 }
