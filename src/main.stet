@@ -1,4 +1,5 @@
 // floodpool CATALOG OFFERS --reserves AMOUNT --target CHANCE [--max-cells N] [--stack N]
+//   [--deductible AMOUNT]
 //
 // Brackets a flood pool's chance of exhausting its reserves in a year under each offer of cover,
 // and names the cheapest offer, or stack of offers, that meets its target.
@@ -12,19 +13,19 @@ import ./inputs
 import ./report
 import ./stacks { StackSize, find_stacks, most_stacks }
 
-// The amount in --reserves, which is read more strictly than Money is.
-data Reserves { amount: Money }
+// The amount in --reserves or --deductible, which is read more strictly than Money is.
+data AmountOption { amount: Money }
 
-Reserves is Shown {
+AmountOption is Shown {
   fn text(self) -> Text { @amount.text() }
 }
 
-Reserves is FromText {
+AmountOption is FromText {
   misfit = "must be a number from 0 up, with at most 2 decimal places"
 
-  fn read(text: Str) -> Reserves? {
+  fn read(text: Str) -> AmountOption? {
     if has_extra_places(text) { return none }
-    Reserves { amount: try Money.of(try SignedMoney.read(text)) }
+    AmountOption { amount: try Money.of(try SignedMoney.read(text)) }
   }
 }
 
@@ -37,17 +38,20 @@ type MaxCells = Int where 1 <= it <= most_cells
 data Options {
   catalog: cli.File,  // CSV of floods, with the columns rate and cost
   offers: cli.File,  // CSV with the columns name, premium, retention, limit and share
-  reserves: Reserves,  // what the pool holds, before any premium
+  reserves: AmountOption,  // what the pool holds, before any premium
   target: Target,  // the highest acceptable yearly chance of exhausting it, such as 0.005
   max_cells: MaxCells = 100_000,  // the most cells that a grid may have
   stack: StackSize = 1,  // the most offers that may be bought together
+  // the first part of each flood's cost, which members pay
+  deductible: AmountOption = AmountOption { amount: 0 },
 }
 
 Options is cli.Cli {
   catalog as "CATALOG",
   offers as "OFFERS",
   reserves as "--reserves AMOUNT",
-  target as "--target CHANCE"
+  target as "--target CHANCE",
+  deductible as "--deductible AMOUNT"
 }
 
 table Exit     | code: u8 {
@@ -71,10 +75,11 @@ fn read_table<T: Owned, E: Shown>(file: cli.File, parse: fn(Str) -> T fails E) -
 
 fn run(options: Options) -> Exit {
   // The exit code says that an offer passes exactly when an offer's or a stack's pessimistic bound,
-  // for the reserves that were given, meets the target that was given.
+  // for the reserves and deductible that were given, meets the target that was given.
   claim if succeeds {
     last Pool.compare(judged, _, _, _) returned found
       and judged.reserves == options.reserves.amount
+      and judged.deductible == options.deductible.amount
       and judged.target == options.target
       and result.code
         == if (found.offers + found.stacks).any(each => each.bracket.high <= options.target) {
@@ -116,7 +121,13 @@ fn run(options: Options) -> Exit {
 
   catalog = read_table(options.catalog, inputs.read_catalog)
   offers = read_table(options.offers, text => inputs.read_offers(text, options.stack))
-  pool = Pool { catalog, reserves: options.reserves.amount, target: options.target }
+  pool = Pool {
+    catalog,
+    reserves: options.reserves.amount,
+    target: options.target,
+    deductible: options.deductible.amount,
+  }
+
   stacks = find_stacks(offers, pool.reserves, options.stack) catch _ {
     fail Failure {
       exit: :bad_input,

@@ -149,8 +149,12 @@ pub fn render(pool: Pool, comparison: Comparison, stack_size: StackSize = 1) -> 
     rows.push(row(offer, pool.target))
   }
 
-  var lines: List<Text> = [
-    "Catalog:  {pool.catalog.size.with_noun("flood", "floods")}",
+  var lines: List<Text> = ["Catalog:  {pool.catalog.size.with_noun("flood", "floods")}"]
+  if pool.deductible > 0 {
+    lines.push("Members:  pay the first {money_text(pool.deductible)} of each flood")
+  }
+
+  lines += [
     "Reserves: {money_text(pool.reserves)}",
     "Target:   at most a {pool.target} chance of exhausting the reserves in a year",
   ]
