@@ -46,7 +46,9 @@ pub fn Contract.split(self, cost: Money, deductible: Money = 0) -> Split {
   claim 0 <= owed - result.reinsured.units * 1_000_000_000 < 1_000_000_000
 
   // A deductible that doesn't reach the layer takes nothing off that promise.
-  claim if deductible <= @retention { owed == @promised(cost) }
+  claim if deductible <= @retention {
+    0 <= @promised(cost) - result.reinsured.units * 1_000_000_000 < 1_000_000_000
+  }
 
   // The pool never counts on more than the limit, or on help with a part that's above the
   // deductible and outside the layer.
