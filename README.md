@@ -79,6 +79,40 @@ The "Stacks:" line counts every stack, but only these get a row, in stack order:
 With N above 1, the run is refused if there are more than 10,000 stacks, or if a plus sign stands alone
 as a word in an offer's name. "A+ Re" is fine.
 
+## A deductible
+With `--deductible AMOUNT`, the members pay the first AMOUNT of each flood's cost, or the whole cost if
+that's less. It's one amount for all of them together, and they pay it for every flood in the year. It's
+from 0 up, with at most two decimal places, and may be larger than the reserves. The default is 0.
+
+    out/floodpool example/floods.csv example/offers.csv --reserves 8000000 --target 0.005 \
+      --deductible 500000
+
+```text
+Catalog:  8 floods
+Members:  pay the first 500,000.00 of each flood
+Reserves: 8,000,000.00
+Target:   at most a 0.005000000 chance of exhausting the reserves in a year
+
+Offer            Premium   Optimistic  Pessimistic  Grid step  Verdict
+(no cover)          0.00  0.016379830  0.016379831  10,000.00  fails
+Thin layer    210,000.00  0.004625720  0.004625721  10,000.00  passes
+Half share    395,000.00  0.004562145  0.004562150  10,000.00  passes
+Harbor layer  340,000.00  0.000695506  0.000695507  10,000.00  passes
+Deep layer    520,000.00  0.000499943  0.000499956  10,000.00  passes
+Full tower    780,000.00  0.000000000  0.000000001  10,000.00  passes
+
+The cheapest offer that passes is "Thin layer", at 210,000.00.
+```
+
+The deductible applies to every row, and doesn't count toward `--stack`. A retention is still measured
+from the bottom of the flood's whole cost. So with a deductible of 25,000, a flood of 400,000 and all of
+a layer of 290,000 above 110,000, the members pay 25,000, the reinsurer pays 290,000, and the pool
+retains 85,000.
+
+**If a layer starts below the deductible, only its part above the deductible counts,** since no part of
+a cost is recovered twice. The premium stays the same. "Half share" has a retention of 0, so in this
+report it's credited with half of what each flood costs above 500,000.
+
 ## The files
 Both are CSV with a header. Amounts are plain numbers with at most two decimal places.
 
@@ -93,7 +127,8 @@ Both are CSV with a header. Amounts are plain numbers with at most two decimal p
 | | `share` | The fraction of the layer that the reinsurer pays, from 0 to 1 |
 
 For each flood, the reinsurer pays `share × min(max(cost − retention, 0), limit)`, rounded down to a
-cent. There is no yearly cap. The catalog may have other columns, and the offers may not.
+cent, unless a deductible reaches into the layer. There is no yearly cap. The catalog may have other
+columns, and the offers may not.
 
 Under the header `rate,cost,note`, the row `0.01,250,000` could mean a cost of 250,000 with no note, or
 of 250 with the note "000". So a row is refused when all of these are true, ignoring spaces and quotes
@@ -134,9 +169,11 @@ between the bounds is only tested.**
 ### Proved, for every input
 - **The catalog.** One that's accepted gives as many floods as it has rows. That each has the rate and
   cost in its cells is only tested.
-- **Splitting.** A flood's retained and reinsured amounts add exactly to its cost. The reinsured amount
-  is what the contract promises, less any fraction of a cent. Under a stack, each reinsurer pays what
-  it would alone, and what the pool retains is never negative, and makes up exactly the rest.
+- **Splitting.** The members pay the deductible, or the flood's cost if that's less. With the retained
+  and reinsured amounts, that adds exactly to the cost. The reinsured amount is what the contract
+  promises for the part above the deductible, less any fraction of a cent. That's its whole promise if
+  the deductible is at most the retention. Under a stack, each reinsurer pays what it would alone, and
+  what the pool retains is never negative, and makes up exactly the rest.
 - **Finding stacks.** Unless the run is refused, every set of offers that the rules allow is found, and
   no other. Each has just its offers' contracts, and the sum of their premiums. That none is counted
   twice, and that the run is refused only above 10,000, are only tested.
@@ -147,10 +184,10 @@ between the bounds is only tested.**
   offer's premium, and is all the probability that the run didn't place on the grid, rounded outward.
   If the premium leaves nothing, both are 1. The same holds for the pool with no cover, and for each
   stack that's bracketed. So do the next three points.
-- **What that run is given.** It gets the pool's part of every flood under that offer's contract, except
-  those whose rate or rounded loss is zero, and nothing else. For the pessimistic bound, losses are
-  rounded up and the C code is asked to understate the chance of survival. For the optimistic one, they
-  are rounded down and it's asked to overstate it.
+- **What that run is given.** It gets the pool's part of every flood under the deductible and that
+  offer's contract, except those whose rate or rounded loss is zero, and nothing else. For the
+  pessimistic bound, losses are rounded up and the C code is asked to understate the chance of survival.
+  For the optimistic one, they are rounded down and it's asked to overstate it.
 - **Merging.** Floods that round to the same cell are passed as one, with their rates added. Each rate
   and each sum is moved one float up for the pessimistic bound, and one down for the optimistic, so the
   total is never on the wrong side of a plain floating-point sum. That this also encloses the exact sum
@@ -171,9 +208,9 @@ between the bounds is only tested.**
   row passes. How names and amounts are spelled, that no other stack has a row, and what the later lines
   say, are only tested.
 - **The command.** Every flood and offer that was read is compared, along with their stacks, for the
-  reserves, target and limits that were given, and the report is made from that comparison. Once it's
-  written, the exit code is 0 if an offer or a stack passes, and otherwise 1. A refused file, too many
-  stacks or a lost report never gives either code.
+  reserves, target, deductible and limits that were given, and the report is made from that comparison.
+  Once it's written, the exit code is 0 if an offer or a stack passes, and otherwise 1. A refused file,
+  too many stacks or a lost report never gives either code.
 
 ### Checked at run time
 The program stops with no report unless the C code returns one probability from 0 to 1 for each cell,
@@ -191,6 +228,9 @@ those that it rounded down add up to at most 1, and the bounds from all the grid
   slow model that tries every set on every cent. On up to five, each stack's bracket is compared with
   the model's chance and with that of one equivalent offer, and the choice with bracketing them all. The
   built program is compared with closed forms, on 50,000 floods and on 10,000 stacks.
+- **A deductible as a whole.** That comparison of up to five offers, their stacks and the pool alone is
+  also made with generated deductibles, below, inside and above the layers. The built program is compared
+  with a closed form on a million floods.
 - **Reading the catalog.** Generated catalogs, with repeated rows and their columns in every order, are
   read back row for row. In each such order, a cost with commas is read as what it means or refused, so
   long as its row has a rate. The rule on a split cost is tried on cells of each shape.

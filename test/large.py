@@ -81,7 +81,7 @@ def check_stack(run, code, count_line, size, exact):
     """Checks that the one stack shown is of the first `size` layers, and closely holds `exact`."""
     assert run.returncode == code and run.stderr == "", run
     lines = run.stdout.splitlines()
-    assert lines[3] == count_line, lines[3]
+    assert lines[4 if "--deductible" in run.args else 3] == count_line, lines[:5]
     [row] = [line for line in lines if line.startswith("L") and " + " in line]
     assert row.split("  ")[0] == " + ".join(f"L{i}" for i in range(size)), row
     low, high = map(Decimal, row.split()[-4:-2])
@@ -105,6 +105,16 @@ run = run_on(
     "--reserves 1000 --target 0.005 --stack 3",
 )
 check_stack(run, 1, "Stacks:   10,000 of up to 3 offers", 3, poisson_tail(Decimal("0.5"), 2))
+
+# A million floods, and a deductible that takes in half of the first layer. With both layers, the
+# pool retains just the 400,000 or so above them, and three floods exhaust it. If that half were
+# recovered twice, it would take four.
+run = run_on(
+    [("0.0000005", 100_000_000 + i) for i in range(1_000_000)],
+    [(1000, 100_000, 200_000), (1000, 300_000, 300_000)],
+    "--reserves 1000000 --target 0.02 --stack 2 --deductible 200000",
+)
+check_stack(run, 0, "Stacks:   1 of up to 2 offers", 2, poisson_tail(Decimal("0.5"), 3))
 
 # There would be over 10^16 stacks, and the first 10,000 offers are in none of them.
 layers = [(1, 0, 1000)] * 10_000 + [(1, i, 1) for i in range(200)]

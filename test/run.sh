@@ -18,6 +18,9 @@ expect_exit() {
 expect_exit 0 --reserves 8000000 --target 0.005
 diff "$project/example/report.txt" out
 
+expect_exit 0 --reserves 8000000 --target 0.005 --deductible 500000
+diff "$project/example/deductible.txt" out
+
 "$PROGRAM" "$project/example/floods.csv" "$project/example/layers.csv" \
   --reserves 8000000 --target 0.005 --stack 3 > out
 diff "$project/example/stacked.txt" out
