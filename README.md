@@ -162,55 +162,59 @@ minutes. They're all counted first, which takes a second or two for 20,000 offer
 square of their number.
 
 ## What's proved, and what's tested
-The proofs run from the catalog, once it's read, to the call of the C code, and from that code's answer
-to the report's closing lines. Nothing is proved about the C code itself, so **that the true chance lies
-between the bounds is only tested.**
+The proofs cover the way from the floods and offers, once they're read, to the call of the C code, and
+from that code's answer to the report. These gaps apply to all the rules below:
+- Nothing is proved about the C code, so **that the true chance lies between the bounds is only tested.**
+- That the files and options are read as they were written is only tested.
+- The proofs say which offers are chosen. That the report gives the right name for a stack, and the
+  right name and premium in its closing lines, is only tested.
+- They say what's true of a run that finishes. That good files always give a report is only tested.
 
 ### Proved, for every input
-- **The catalog.** One that's accepted gives as many floods as it has rows. That each has the rate and
-  cost in its cells is only tested.
-- **Splitting.** The members pay the deductible, or the flood's cost if that's less. With the retained
-  and reinsured amounts, that adds exactly to the cost. The reinsured amount is what the contract
-  promises for the part above the deductible, less any fraction of a cent. That's its whole promise if
-  the deductible is at most the retention. Under a stack, each reinsurer pays what it would alone, and
-  what the pool retains is never negative, and makes up exactly the rest.
+A **cover** here is an offer, a stack that's bracketed, or the pool alone. Its **funds** are the reserves
+less its premium.
+
+- **The catalog.** One that's accepted gives as many floods as it has CSV rows. A quoted cell can run
+  over several lines, so two stray quotes, such as ditto marks, can make one row of several floods. Check
+  the count on the report's "Catalog:" line.
+- **Splitting a cost.** What the members, the pool and the reinsurers pay adds exactly to the cost, and
+  no part is negative. The members pay the deductible, or the whole cost if that's less. Each reinsurer,
+  alone or in a stack, pays what its contract promises for the part above the deductible, rounded down
+  to a cent. That's all that it promises, if the deductible is at most its retention.
 - **Finding stacks.** Unless the run is refused, every set of offers that the rules allow is found, and
   no other. Each has just its offers' contracts, and the sum of their premiums. That none is counted
   twice, and that the run is refused only above 10,000, are only tested.
 - **The grid.** Its cells are exactly the multiples of its step that the pool survives. Whatever losses
   a year brings, rounding them up never hides that they exhaust the funds, and rounding them down never
   makes it seem that they do.
-- **Each offer's bounds.** Each comes from a run of the C code on a grid made for the reserves less that
-  offer's premium, and is all the probability that the run didn't place on the grid, rounded outward.
-  If the premium leaves nothing, both are 1. The same holds for the pool with no cover, and for each
-  stack that's bracketed. So do the next three points.
-- **What that run is given.** It gets the pool's part of every flood under the deductible and that
-  offer's contract, except those whose rate or rounded loss is zero, and nothing else. For the
+- **The bounds.** Each of a cover's bounds comes from a run of the C code on a grid made for its funds.
+  It's all the probability that the run didn't place on the grid, rounded outward. If the premium leaves
+  no funds, both bounds are 1.
+- **What the C code is given.** It gets what the pool retains of every flood, under that cover and the
+  deductible, and nothing else. Only floods whose rate or rounded loss is zero are left out. For the
   pessimistic bound, losses are rounded up and the C code is asked to understate the chance of survival.
   For the optimistic one, they are rounded down and it's asked to overstate it.
-- **Merging.** Floods that round to the same cell are passed as one, with their rates added. Each rate
-  and each sum is moved one float up for the pessimistic bound, and one down for the optimistic, so the
-  total is never on the wrong side of a plain floating-point sum. That this also encloses the exact sum
-  is only tested.
-- **Refining.** Each offer is refined for the pool's target. Its bounds are the tightest that any grid
-  tried gave, and the C code never gets more cells than the limit. A target is left undecided only at
-  the finest step of 1, 2 or 5 times a power of ten that fits that limit, at a step that rounds no loss
-  that can happen, or with bounds 0.000000001 apart. No grid is tried after one whose bounds are that
-  close.
-- **The verdict.** A row says "passes" exactly when its pessimistic bound meets the target. The choice
-  passes, no offer or stack that passes has a lower premium, and one is chosen if any passes. None at
-  the same premium has a lower pessimistic bound. An offer whose premium takes all the reserves is never
-  chosen. A stack goes unbracketed exactly when it costs more than the choice.
-- **The report.** Its table is made from a row for the pool alone and one for each offer, under that
-  offer's name. A stack has a row if it's chosen, or is undecided and could be the cheapest. If nothing
-  passes, so does one with the lowest pessimistic bound. The first closing line names the choice, or
-  says that none passes. The second says that the pool meets its target with no cover exactly when that
-  row passes. How names and amounts are spelled, that no other stack has a row, and what the later lines
-  say, are only tested.
-- **The command.** Every flood and offer that was read is compared, along with their stacks, for the
-  reserves, target, deductible and limits that were given, and the report is made from that comparison.
-  Once it's written, the exit code is 0 if an offer or a stack passes, and otherwise 1. A refused file,
-  too many stacks or a lost report never gives either code.
+- **Adding rates.** Floods that round to the same cell are passed as one, with their rates added. That
+  total is never below a plain floating-point sum for the pessimistic bound, or above it for the
+  optimistic. That the same goes for the exact sum is only tested.
+- **Refining.** Each cover is refined for the pool's target, and its bounds are the tightest that any
+  grid tried gave. No grid has more cells than `--max-cells`, and none is tried after one whose bounds
+  are 0.000000001 apart. A cover is left undecided only if its bounds are that close, or its grid step
+  rounds no loss that can happen, or that step is the finest of 1, 2 or 5 times a power of ten that fits
+  `--max-cells`. **That a grid with that step was really tried is only tested.**
+- **The choice.** A row says "passes" exactly when its pessimistic bound meets the target. If any offer
+  or stack passes, one that passes is chosen. None that passes has a lower premium, and none at the same
+  premium has a lower pessimistic bound. An offer whose premium takes all the reserves is never chosen.
+  A stack goes unbracketed exactly when it costs more than the choice.
+- **The table.** The pool alone has a row, and so does each offer, under its own name. A stack has one if
+  it's chosen, or is undecided and could be the cheapest. If nothing passes, so does a stack with the
+  lowest pessimistic bound. That no other stack has a row is only tested.
+- **The closing lines.** The first announces a choice if there is one, and otherwise says that no offer
+  passes. The second says that the pool meets its target with no cover exactly when that row passes.
+  What the later lines say is only tested.
+- **The command.** The report comes from comparing every flood and offer that was read, and their
+  stacks, under the options that were read. Once it's written, the exit code is 0 if an offer or a stack
+  passes, and otherwise 1. A refused file, too many stacks or a lost report never gives either code.
 
 ### Checked at run time
 The program stops with no report unless the C code returns one probability from 0 to 1 for each cell,
