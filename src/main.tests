@@ -124,6 +124,26 @@ test "a cost that may be split at its comma is refused" with scenarios {
   })
 }
 
+test "a file is refused if two ditto marks make one row of two lines" with scenarios {
+  (file, text) = each(
+    ("floods", "river,rate,cost\nDon,0.1,1000\n\",0.01,250000\n\",0.1,2000\n"),
+    (
+      "offers",
+      "name,premium,retention,limit,share\r\nBay Re,9000,20000,300000,1\r\n"
+        + "\",5000,20000,300000,1\r\n\",1000,90000,10000,1\r\n",
+    ),
+  )
+  with_tool(() => {
+    write_file("floods", "rate,cost\n0.01,250000\n")
+    write_file("offers", thin_and_wide)
+    write_file(file, text)
+    expect run_command(larger_pool) == refused(
+      "{file}: line 3: a quote isn't closed on this line, and a cell can't run over more than one, "
+        + "so look for a stray quotation mark"
+    )
+  })
+}
+
 test "other numbers may follow a cost" with scenarios {
   (catalog, count) = each(
     (
