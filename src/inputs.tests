@@ -117,6 +117,52 @@ test "every row of a catalog counts, at the rate and cost in its cells" (
   expect read_catalog(([columns.join(",")] + rows).join(each("\n", "\r\n\r\n"))) == floods
 }
 
+// Ways to write a note or a name, where # stands for a number, and whether each leaves a quote
+// open.
+table Label | written: Str      | is_valid: Bool | is_open: Bool {
+  plain     | "Don #"           | true           | false
+  quoted    | `"Ouse, upper #"` | true           | false
+  doubled   | `"#"" of rain"`   | true           | false
+  ditto     | `"`               | false          | true
+  opening   | `"big #`          | false          | true
+  reopening | `"#"" of rain`    | false          | true
+  inches    | `#"`              | false          | false
+}
+
+type Labels = List<Label> where 1 <= it.size <= 5
+
+test "a file is refused, or each line after its header that isn't empty is a flood or an offer" (
+  labels: Labels,
+) {
+  is_catalog = each(true, false)
+  (heading, columns, numbers): (Label, Str, Str) = if is_catalog {
+    (each(Label.all), "rate,cost", "0.5,1000")
+  } else {
+    (:plain, "premium,retention,limit,share", "1,1,1,1")
+  }
+
+  all = [heading] + labels
+  is_first = each(true, false)
+  lines = List.filled_by(all.size, at => {
+    label = if at == 0 and not is_catalog { "name" } else { all[at].written.replace("#", "{at}") }
+    rest = if at == 0 { columns } else { numbers }
+    if is_first { "{label},{rest}" } else { "{rest},{label}" }
+  })
+
+  ending = each("\n", "\r\n", "\n\r\n")
+  text = each("", "\u{feff}") + lines.join(ending) + each("", ending)
+  fault = all.find_where(label => not label.is_valid)
+  count = (if is_catalog { read_catalog(text).size } else { read_offers(text).size }) catch e {
+    at = fault else panic("a good file was refused")
+    message = "{e}"
+    expect message.contains("line {at * ending.count("\n") + 1}")
+    expect message.contains("stray quotation mark") == all[at].is_open
+    return
+  }
+
+  expect count == labels.size and fault is none
+}
+
 test "a cost with commas is read as what it means, or refused, whichever notes are left out" (
   digits: u16,
   cents: u8,
