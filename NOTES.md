@@ -21,7 +21,8 @@ stacks, and the report doesn't point it out. Should it, or should such an offer 
 4. An offer or a stack passes only when its pessimistic bound meets the target.
 5. What the report names passes, and no offer or stack that passes is cheaper. If any passes, one is
    named.
-6. A catalog is either refused, or every one of its rows counts, at the rate and cost in its cells.
+6. Each file is either refused, or every line after its header that isn't empty counts as one flood or
+   one offer. A flood counts at the rate and cost in its cells.
 7. The closing lines never call an offer, a stack or the pool alone safe unless its own row says
    "passes".
 
@@ -64,6 +65,8 @@ stacks, and the report doesn't point it out. Should it, or should such an offer 
   split at its comma. A column with no name counts as one.
 - A row that isn't valid CSV, or has more or fewer cells than the header, is refused for that, even if
   its cost also looks split.
+- A lone CR inside quotes counts as a line end, so that cell is refused. A quote that's left open at a
+  line's end is reported before a bad value or a missing column, even on an earlier line.
 - A flood that's listed twice is counted twice.
 - Column names may be in any order and any case, and spaces around a cell are ignored. An amount in a
   file is never rounded, and is refused if it has an exponent or a thousands separator.

@@ -130,6 +130,9 @@ For each flood, the reinsurer pays `share × min(max(cost − retention, 0), lim
 cent, unless a deductible reaches into the layer. There is no yearly cap. The catalog may have other
 columns, and the offers may not.
 
+A cell may be in quotes, but a file is refused if any cell, even in the header, runs over more than one
+line. Otherwise two stray quotation marks, such as ditto marks, would hide the rows between them.
+
 Under the header `rate,cost,note`, the row `0.01,250,000` could mean a cost of 250,000 with no note, or
 of 250 with the note "000". So a row is refused when all of these are true, ignoring spaces and quotes
 around cells:
@@ -174,9 +177,8 @@ from that code's answer to the report. These gaps apply to all the rules below:
 A **cover** here is an offer, a stack that's bracketed, or the pool alone. Its **funds** are the reserves
 less its premium.
 
-- **The catalog.** One that's accepted gives as many floods as it has CSV rows. A quoted cell can run
-  over several lines, so two stray quotes, such as ditto marks, can make one row of several floods. Check
-  the count on the report's "Catalog:" line.
+- **The catalog.** One that's accepted gives as many floods as it has CSV rows. That each row is just
+  one line is only tested.
 - **Splitting a cost.** What the members, the pool and the reinsurers pay adds exactly to the cost, and
   no part is negative. The members pay the deductible, or the whole cost if that's less. Each reinsurer,
   alone or in a stack, pays what its contract promises for the part above the deductible, rounded down
@@ -238,6 +240,8 @@ those that it rounded down add up to at most 1, and the bounds from all the grid
 - **Reading the catalog.** Generated catalogs, with repeated rows and their columns in every order, are
   read back row for row. In each such order, a cost with commas is read as what it means or refused, so
   long as its row has a rate. The rule on a split cost is tried on cells of each shape.
+- **Stray quotes.** Both files are generated with good and stray quotes, and have to be refused at the
+  first bad line, or give one flood or offer for each line.
 - **The closing lines as a whole.** Generated reports, with tied premiums and every verdict, are read
   back, and may have no closing line that the table's rows don't bear out.
 - **The rest:** reading the options and offers, refusing a lone plus sign, breaking a tie between equal

@@ -36,11 +36,28 @@ spec fn row_count(text: Str) -> Int { csv.table_of(csv.without_bom(text, true), 
 
 spec fn rows_left(reader: csv.Reader) -> Int { csv.table_of(reader.remaining(), ',').size }
 
+// CSV takes all that's between two stray quotes, such as ditto marks, for one cell, which would
+// hide the rows there. It allows a lone CR inside quotes, and editors show that as a line end too.
+fn refuse_cells_over_lines(text: Str) {
+  for at, line in text.lines() {
+    unpaired = line.split('\r').first_where(part => part.count("\"") % 2 == 1) else continue
+    _ = csv.rows(unpaired, ',') catch e {
+      // The reader refuses any other misplaced quote, in its own words.
+      if e.kind is not :unclosed_quote { return }
+      fail BadInput {
+        message: "line {at + 1}: a quote isn't closed on this line, "
+          + "and a cell can't run over more than one, so look for a stray quotation mark",
+      }
+    }
+  }
+}
+
 // Returns a reader whose header has all of T's columns, in any order and any case.
 fn open_table<T: csv.Csv>(text: Str) -> csv.Reader {
   claim if succeeds { result.separator_byte() == ',' and not result.is_exact() }
   claim if succeeds { rows_left(result) == max(row_count(text), 0) }
 
+  refuse_cells_over_lines(text)
   var reader = csv.named_reader(text, ',')
   proof csv.table_splits_at_first_record(reader.names, csv.without_bom(text, true), ',')
   reader.rename_columns(name => name.trim().lower_ascii())

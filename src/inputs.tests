@@ -163,6 +163,11 @@ test "a file is refused, or each line after its header that isn't empty is a flo
   expect count == labels.size and fault is none
 }
 
+test "a cell can't run over a line end of any kind, even if it was meant to" {
+  note = "\"upper{each("\n", "\r\n", "\r", "\n\n")}reach\""
+  expect catalog_error("note,rate,cost\n\nDon,1,1\n{note},1,1\n").starts_with("line 4: a quote")
+}
+
 test "a cost with commas is read as what it means, or refused, whichever notes are left out" (
   digits: u16,
   cents: u8,
