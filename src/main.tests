@@ -144,6 +144,58 @@ test "a file is refused if two ditto marks make one row of two lines" with scena
   })
 }
 
+fn cut_short_warning(file: Str) -> Text {
+  "floodpool: warning: {file} may be cut short, since it doesn't end with a line end\n"
+}
+
+test "a catalog with no last line end gets its report, and a warning" with scenarios {
+  report = """
+    Catalog:  1 flood
+    Reserves: 100,000.00
+    Target:   at most a 0.005000000 chance of exhausting the reserves in a year
+
+    Offer        Premium   Optimistic  Pessimistic  Grid step  Verdict
+    (no cover)      0.00  0.000000000  0.000000001   2,500.00  passes
+    Thin        1,000.00  0.000000000  0.000000001   2,500.00  passes
+    Wide        5,000.00  0.000000000  0.000000001   2,500.00  passes
+
+    The cheapest offer that passes is "Thin", at 1,000.00.
+    The pool meets its target with no cover.
+
+    """
+  with_tool(() => {
+    write_file("floods", "rate,cost\n0.01,2500")
+    write_file("offers", thin_and_wide)
+    expect run_command(larger_pool)
+      == CommandResult { stdout: report, stderr: cut_short_warning("floods") }
+  })
+}
+
+test "an offers file with no last line end gets its report, and a warning" with scenarios {
+  report = """
+    Catalog:  1 flood
+    Reserves: 100,000.00
+    Target:   at most a 0.005000000 chance of exhausting the reserves in a year
+
+    Offer        Premium   Optimistic  Pessimistic   Grid step  Verdict
+    (no cover)      0.00  0.009950166  0.009950167  100,000.00  fails
+    Wide        5,000.00  0.000000000  0.000000001   20,000.00  passes
+    High        1,000.00  0.000000000  0.000000001   20,000.00  passes
+
+    The cheapest offer that passes is "High", at 1,000.00.
+
+    """
+  with_tool(() => {
+    write_file("floods", "rate,cost\n0.01,250000\n")
+    write_file(
+      "offers",
+      "name,premium,share,limit,retention\nWide,5000,1,300000,20000\nHigh,1000,1,300000,20000",
+    )
+    expect run_command(larger_pool)
+      == CommandResult { stdout: report, stderr: cut_short_warning("offers") }
+  })
+}
+
 test "other numbers may follow a cost" with scenarios {
   (catalog, count) = each(
     (
