@@ -196,6 +196,27 @@ test "an offers file with no last line end gets its report, and a warning" with 
   })
 }
 
+test "wherever a file is cut inside a line, it's refused or pointed out" with scenarios {
+  (file, whole) = each(
+    ("floods", "rate,cost\n0.1,5\r\n0.01,\"1000\"\n"),
+    ("offers", header + "A,2,5,500,0.75\r\n"),
+  )
+  text = whole[..each(0..=whole.size)]
+  with_tool(() => {
+    write_file(file, text)
+    run = run_command(usual)
+    if run.exit_code == 2 {
+      expect run.stdout == "" and run.stderr.starts_with("floodpool: {file}: ")
+      expect run.stderr.count("\n") == 1 and text != whole
+    } else if text.ends_with("\n") {
+      expect run.stderr == ""
+    } else {
+      write_file(file, "{text}\n")
+      expect run == CommandResult { ..run_command(usual), stderr: cut_short_warning(file) }
+    }
+  })
+}
+
 test "other numbers may follow a cost" with scenarios {
   (catalog, count) = each(
     (
