@@ -32,7 +32,8 @@ pessimistic bound is at most the target, **fails** if the optimistic one is abov
 **undecided**, which doesn't count as passing.
 
 The exit code is 0 if an offer or a stack passes, 1 if none does, 2 for a bad option or file or too many
-stacks, and 3 if the report couldn't be written.
+stacks, and 3 if the report couldn't be written. A warning is one line on standard error. It's only given
+with a report, and never changes the report or the exit code.
 
 ## Stacking offers
 With `--stack N`, from 1 to 10, the pool may also buy up to N offers together. The default is 1.
@@ -132,6 +133,9 @@ columns, and the offers may not.
 
 A cell may be in quotes, but a file is refused if any cell, even in the header, runs over more than one
 line. Otherwise two stray quotation marks, such as ditto marks, would hide the rows between them.
+
+A file that doesn't end with a line end is read, with a warning that it may be cut short. **A cut just
+after a line end can't be seen,** so check the count on the report's "Catalog:" line, and the offers' rows.
 
 Under the header `rate,cost,note`, the row `0.01,250,000` could mean a cost of 250,000 with no note, or
 of 250 with the note "000". So a row is refused when all of these are true, ignoring spaces and quotes
@@ -242,6 +246,8 @@ those that it rounded down add up to at most 1, and the bounds from all the grid
   long as its row has a rate. The rule on a split cost is tried on cells of each shape.
 - **Stray quotes.** Both files are generated with good and stray quotes, and have to be refused at the
   first bad line, or give one flood or offer for each line.
+- **Warnings.** A sample of each file is cut at every byte, and has to be refused or pointed out unless
+  the cut is just after a line end.
 - **The closing lines as a whole.** Generated reports, with tied premiums and every verdict, are read
   back, and may have no closing line that the table's rows don't bear out.
 - **The rest:** reading the options and offers, refusing a lone plus sign, breaking a tie between equal

@@ -63,14 +63,27 @@ table Exit     | code: u8 {
 
 type Failure { exit: Exit, message: Text }
 
-fn read_table<T: Owned, E: Shown>(file: cli.File, parse: fn(Str) -> T fails E) -> T {
+fn read_table<T: Owned, E: Shown>(
+  file: cli.File,
+  edit warnings: List<Text>,
+  parse: fn(Str) -> T fails E,
+) -> T {
   text = io.read_text(file.path()) catch e {
     fail Failure { exit: :bad_input, message: "{e.unquoted()}" }
+  }
+
+  // Some whole exports have no last line end either, so this isn't refused.
+  if not text.ends_with("\n") {
+    warnings.push("{file.text()} may be cut short, since it doesn't end with a line end")
   }
 
   parse(text) catch e {
     fail Failure { exit: :bad_input, message: "{file.text()}: {e}" }
   }
+}
+
+fn warn(message: Str) {
+  Log.line("floodpool: warning: {system.unquoted_line(message)}")
 }
 
 fn run(options: Options) -> Exit {
@@ -119,8 +132,13 @@ fn run(options: Options) -> Exit {
 
   claim if fails { fails Failure { exit: :bad_input | :output_lost, .. } }
 
-  catalog = read_table(options.catalog, inputs.read_catalog)
-  offers = read_table(options.offers, text => inputs.read_offers(text, options.stack))
+  // A warning is only given with a report.
+  claim before warn(_) { io.write_stdout returned _ }
+
+  var warnings = List<Text>()
+  catalog = read_table(options.catalog, edit warnings, inputs.read_catalog)
+  offers =
+    read_table(options.offers, edit warnings, text => inputs.read_offers(text, options.stack))
   pool = Pool {
     catalog,
     reserves: options.reserves.amount,
@@ -141,6 +159,8 @@ fn run(options: Options) -> Exit {
   io.write_stdout(report.render(pool, comparison, options.stack)) catch e {
     fail Failure { exit: :output_lost, message: "the report is incomplete: {e.text()}" }
   }
+
+  for warning in warnings { warn(warning) }
 
   if comparison.cheapest is none { :none_passes } else { :offer_passes }
 }

@@ -217,6 +217,24 @@ test "wherever a file is cut inside a line, it's refused or pointed out" with sc
   })
 }
 
+test "each file gets its own warning, on one line, and only with a report" with scenarios {
+  with_tool(() => {
+    write_file("two\nlines", floods.trim())
+    write_file("offers", header.trim())
+    command = "'two\nlines' offers --reserves 1000 --target 0.001"
+    run = run_command(command)
+    expect run.exit_code == 1
+    expect run.stderr == cut_short_warning(`two\x0alines`) + cut_short_warning("offers")
+
+    process = start_command(command)
+    process.close_output()
+    expect process.wait_for_exit(1m) == 3 and not process.stderr().contains("warning")
+
+    write_file("offers", "name")
+    expect run_command(command) == refused(`offers: there's no column "premium"`)
+  })
+}
+
 test "other numbers may follow a cost" with scenarios {
   (catalog, count) = each(
     (
@@ -345,7 +363,7 @@ const two_floods = "rate,cost\n0.02,150000\n0.01,400000\n"
 fn expect_run(catalog: Str, rows: [Str], options: Str, expected: CommandResult) {
   with_tool(() => {
     write_file("floods", catalog)
-    write_file("offers", header + rows.join("\n"))
+    write_file("offers", header + rows.map(row => "{row}\n").join(""))
     expect run_command("floods offers {options}") == expected
   })
 }
