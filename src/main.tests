@@ -235,6 +235,32 @@ test "each file gets its own warning, on one line, and only with a report" with 
   })
 }
 
+const percentage_warning =
+  "floodpool: warning: a target is a chance and not a percentage, so 0.5% is written 0.005\n"
+
+test "a target that looks like a percentage gets its report, and a warning" with scenarios {
+  report = """
+    Catalog:  1 flood
+    Reserves: 100,000.00
+    Target:   at most a 0.500000000 chance of exhausting the reserves in a year
+
+    Offer        Premium   Optimistic  Pessimistic   Grid step  Verdict
+    (no cover)      0.00  0.009950166  0.009950167  100,000.00  passes
+    Thin        1,000.00  0.009950166  0.009950167   99,000.00  passes
+    Wide        5,000.00  0.000000000  0.000000001   20,000.00  passes
+
+    The cheapest offer that passes is "Thin", at 1,000.00.
+    The pool meets its target with no cover.
+
+    """
+  with_tool(() => {
+    write_file("floods", "rate,cost\n0.01,250000\n")
+    write_file("offers", thin_and_wide)
+    expect run_command("floods offers --reserves 100000 --target 0.5")
+      == CommandResult { stdout: report, stderr: percentage_warning }
+  })
+}
+
 test "other numbers may follow a cost" with scenarios {
   (catalog, count) = each(
     (
