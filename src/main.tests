@@ -261,6 +261,18 @@ test "a target that looks like a percentage gets its report, and a warning" with
   })
 }
 
+test "a target is pointed out just when it allows ruin in one year of ten or more" (drawn: Target)
+    with scenarios {
+  target: Target = each(drawn, 0, 0.099999999, 0.1, 0.999999999)
+  (reserves, exit_code) = each((1_000_000, 0), (0, 1))
+  with_tool(() => {
+    write_file("offers", header + "Full,1,0,1000,1\n")
+    run = run_command("floods offers --reserves {reserves} --target {target}")
+    expect run.exit_code == exit_code and run.stdout.contains("at most a {target} chance")
+    expect run.stderr == if target * 10 >= 1 { percentage_warning } else { "" }
+  })
+}
+
 test "other numbers may follow a cost" with scenarios {
   (catalog, count) = each(
     (
