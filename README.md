@@ -31,6 +31,8 @@ The true chance is between the optimistic and the pessimistic bound. An offer **
 pessimistic bound is at most the target, **fails** if the optimistic one is above it, and is otherwise
 **undecided**, which doesn't count as passing.
 
+The target is a chance and not a percentage, so 0.5% is written 0.005. One of 0.1 or more gets a warning.
+
 The exit code is 0 if an offer or a stack passes, 1 if none does, 2 for a bad option or file or too many
 stacks, and 3 if the report couldn't be written. A warning is one line on standard error. It's only given
 with a report, and never changes the report or the exit code.
@@ -247,7 +249,7 @@ those that it rounded down add up to at most 1, and the bounds from all the grid
 - **Stray quotes.** Both files are generated with good and stray quotes, and have to be refused at the
   first bad line, or give one flood or offer for each line.
 - **Warnings.** A sample of each file is cut at every byte, and has to be refused or pointed out unless
-  the cut is just after a line end.
+  the cut is just after a line end. The warning on a target is tried on generated ones.
 - **The closing lines as a whole.** Generated reports, with tied premiums and every verdict, are read
   back, and may have no closing line that the table's rows don't bear out.
 - **The rest:** reading the options and offers, refusing a lone plus sign, breaking a tie between equal

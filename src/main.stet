@@ -136,6 +136,10 @@ fn run(options: Options) -> Exit {
   claim before warn(_) { io.write_stdout returned _ }
 
   var warnings = List<Text>()
+  if options.target >= 0.1 {
+    warnings.push("a target is a chance and not a percentage, so 0.5% is written 0.005")
+  }
+
   catalog = read_table(options.catalog, edit warnings, inputs.read_catalog)
   offers =
     read_table(options.offers, edit warnings, text => inputs.read_offers(text, options.stack))
