@@ -111,6 +111,7 @@ const larger_pool = "floods offers --reserves 100000 --target 0.005"
 test "a cost that may be split at its comma is refused" with scenarios {
   (catalog, line) = each(
     ("rate,cost,note\n0.01,250,000\n", 2),
+    ("rate,cost,note\n0.01,250,000\u{a0}\n", 2),
     ("cost,rate,note\n100,0.02,Don\n250,000,0.01\n", 3),
     ("flood,rate,cost,note\nDon,0.02,100,\nOuse,0.5,75,minor\nDam,0.01, 9 , 500.50\n", 4),
   )
@@ -281,6 +282,11 @@ test "other numbers may follow a cost" with scenarios {
       6,
     ),
     ("flood,cost,rate\nPuddles,250,100\nDam,250000,0.01\n", 2),
+    (
+      "rate,cost,note\n0.5,750,\u{a0}104 north\n\n0.01,250000,\"Dam, after 9\"\" of rain\"\n"
+        + "0.1,250.00,000\u{a0}\n",
+      3,
+    ),
   )
   report = """
     Catalog:  {count} floods
