@@ -1,3 +1,5 @@
+import unicode
+
 const header = "name,premium,retention,limit,share\n"
 
 fn catalog_error(text: Str) -> Text {
@@ -241,6 +243,32 @@ test "a row is refused just when its cost and the next cell could be one number"
 test "a note is only taken for the rest of a cost if it's all number" {
   note = each("", "104 north", "abc", "1e3", "500.", "500.x", "500.5.5", ".500", "50.50", "-500")
   expect read_catalog("rate,cost,note\n1,250,{note}\n") == [Flood { rate: 1.0, cost: 250 }]
+}
+
+// Every kind of space and every invisible character, other than a line end.
+fn unseen_chars() -> List<Char> {
+  List
+    .filled_by(0xe1000, code => u32(code))
+    .filter_map(code => Char.of(code))
+    .filter(char => char.is_space() or unicode.is_default_ignorable(char))
+    .filter(char => char is not ('\n' | '\r'))
+}
+
+test "no space or invisible character around a cell can get a split cost accepted" {
+  for char in unseen_chars() {
+    for (before, after) in [("{char}", ""), ("", "{char}"), ("\t{char} ", "\u{200b}{char}\t")] {
+      for rest in ["000", "500.50"] {
+        expect catalog_error("rate,cost,note\n1,250,{before}{rest}{after}\n")
+          == split_cost_error(line: 2)
+        expect catalog_error("rate,cost,note\n1,{before}250{after},{rest}\n") != "accepted"
+      }
+
+      // Nor can one make any other note look like the rest of a cost.
+      for note in ["", "00", "0000", "104 north", "1{char}04"] {
+        expect catalog_error("rate,cost,note\n1,250,{before}{note}{after}\n") == "accepted"
+      }
+    }
+  }
 }
 
 test "a split cost is reported before any cell that it spoiled, and however many places it has" {
