@@ -68,7 +68,8 @@ stacks, and the report doesn't point it out. Should it, or should such an offer 
 - A lone CR inside quotes counts as a line end, so that cell is refused. A quote that's left open at a
   line's end is reported before a bad value or a missing column, even on an earlier line.
 - A flood that's listed twice is counted twice.
-- Column names may be in any order and any case, and spaces around a cell are ignored. An amount in a
-  file is never rounded, and is refused if it has an exponent or a thousands separator.
+- Column names may be in any order and any case, and ordinary spaces around a cell are ignored. An amount
+  in a file is never rounded, and is refused if it has an exponent, a thousands separator, or a no-break
+  space or an invisible character beside it.
 - A third decimal place in an amount is refused even if it's 0, since 250.000 may mean 250,000. That
   goes for `--reserves` and `--deductible` too.

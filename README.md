@@ -144,7 +144,8 @@ of 250 with the note "000". So a row is refused when all of these are true, igno
 around cells:
 - The header has a column other than `rate` somewhere after `cost`.
 - The cost is just one to three digits.
-- The next cell is just three digits, or three digits, a point and more digits.
+- The next cell is just three digits, or three digits, a point and more digits. Every kind of space
+  around it is ignored, such as a no-break one, and so are invisible characters.
 
 Write the cost without a comma, or with its cents (250.00) if it's right as it stands. **Other stray
 commas, as in `0,01,250000`, can still be misread when a row leaves out a cell.**
@@ -245,7 +246,8 @@ those that it rounded down add up to at most 1, and the bounds from all the grid
   with a closed form on a million floods.
 - **Reading the catalog.** Generated catalogs, with repeated rows and their columns in every order, are
   read back row for row. In each such order, a cost with commas is read as what it means or refused, so
-  long as its row has a rate. The rule on a split cost is tried on cells of each shape.
+  long as its row has a rate. The rule on a split cost is tried on cells of each shape, and with
+  every space and invisible character around them.
 - **Stray quotes.** Both files are generated with good and stray quotes, and have to be refused at the
   first bad line, or give one flood or offer for each line.
 - **Warnings.** A sample of each file is cut at every byte, and has to be refused or pointed out unless

@@ -92,12 +92,17 @@ fn could_be_one_amount(first: Str, second: Str) -> Bool {
   whole.size == 3 and is_digits(whole)
 }
 
+// Returns a cell without the spaces of any kind, and the invisible characters, that are around it.
+fn trim_unseen(cell: Str) -> Str {
+  unicode.trim_where(cell, char => char.is_space() or unicode.is_default_ignorable(char))
+}
+
 // A comma in a cost makes its row too long, unless the row also leaves out a later cell. It can't
 // leave out its rate, so that takes some other column after the cost.
 fn refuse_split_cost(reader: csv.Reader) {
   at = reader.names.find("cost") else panic("the header was checked")
   if reader.names[at + 1..].any(name => name != "rate")
-      and could_be_one_amount(reader.row[at].trim(), reader.row[at + 1].trim()) {
+      and could_be_one_amount(reader.row[at].trim(), trim_unseen(reader.row[at + 1])) {
     fail csv.RecordError {
       column: "cost",
       line: reader.line,
