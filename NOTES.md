@@ -1,15 +1,7 @@
 # Notes
 
 ## Open questions about the spec
-**What should happen when an offer's layer starts below the deductible?** The ticket has the members pay
-the first AMOUNT, and each offer pay what it pays today. Both would then pay for the part between the
-retention and the deductible, which breaks rule 1. With a deductible of 60,000, a flood of 400,000 and
-all of a layer of 350,000 above 50,000, the pool would retain −10,000. With a limit of 100,000 it would
-retain 240,000, though nobody else pays any of the 250,000 above the layer.
-
-For now rule 1 wins. The members pay in full, and the offer is credited only for the part of its layer
-above the deductible, so the pool retains 0 and 250,000. The offer keeps its premium, its row and its
-stacks, and the report doesn't point it out. Should it, or should such an offer be refused?
+None.
 
 ## Rules that must always hold
 1. No part of a flood's cost is recovered twice. What the pool retains is never negative, and with what
@@ -30,8 +22,9 @@ stacks, and the report doesn't point it out. Should it, or should such an offer 
 - The premium is paid out of the reserves, and losses that equal what's left exhaust them.
 - The members pay the deductible on every flood, or its whole cost if that's less, under every offer and
   stack and with no cover. Retentions are still measured from the bottom of the whole cost.
-- Where a layer starts below the deductible, it's the offer's share of the part above that's rounded
-  down to a cent.
+- A layer that starts below the deductible is credited only for its part above it, and is neither
+  refused nor pointed out. The offer keeps its premium, its row and its stacks. It's its share of the
+  part above that's rounded down to a cent.
 - "Cheapest" means the lowest premium, not the premium less expected recoveries.
 - A contract applies to each flood separately, however many there are in the year. An offers file with a
   column for a yearly cap or a reinstatement is refused.

@@ -113,8 +113,9 @@ a layer of 290,000 above 110,000, the members pay 25,000, the reinsurer pays 290
 retains 85,000.
 
 **If a layer starts below the deductible, only its part above the deductible counts,** since no part of
-a cost is recovered twice. The premium stays the same. "Half share" has a retention of 0, so in this
-report it's credited with half of what each flood costs above 500,000.
+a cost is recovered twice. The premium stays the same, and such a layer is neither refused nor pointed
+out. "Half share" has a retention of 0, so in this report it's credited with half of what each flood
+costs above 500,000.
 
 ## The files
 Both are CSV with a header. Amounts are plain numbers with at most two decimal places.
@@ -148,7 +149,12 @@ around cells:
   around it is ignored, such as a no-break one, and so are invisible characters.
 
 Write the cost without a comma, or with its cents (250.00) if it's right as it stands. **Other stray
-commas, as in `0,01,250000`, can still be misread when a row leaves out a cell.**
+commas can still be misread when a row leaves out a cell,** as in `0,01,250000`. That goes for the offers
+file too, where `Dear,12,000,300000,1` has a premium of 12, and for a split cost with a word after it, as
+in `250,000 USD`, which is read as 250.
+
+Offers need names that look different, but like-looking letters or signs are allowed. So a name with a
+Cyrillic "а" or a full-width plus can look like another offer's or a stack's.
 
 ## How it works
 Floods are taken to arrive independently, as Poisson processes. The pool's part of each is rounded
