@@ -1,6 +1,7 @@
 import ./amounts { Share }
 import ./model { Quote, all_stacks, model_error, name_of, offers_of, retained, ruin_chance }
 import ./panjer { Panjer }
+import ./report
 import ./stacks { StackSize, find_stacks }
 
 // Without cover, one flood exhausts this pool.
@@ -280,6 +281,80 @@ test "a stack is judged as one offer would be, and the choice is the best of all
     expect found.cover.name == name_of(sets[i]) and found.cover.premium == expected[i].cover.premium
     expect found == Assessment { ..expected[i], cover: found.cover }
   }
+}
+
+// Returns how a cover stands after each grid, if it's refined as far as an offer would be.
+fn Pool.stages(self, cover: Cover) -> List<Assessment> {
+  var stages = [1000, 2000, 4000, 8000].map(cells => @assess(cover, cells))
+  stages.dedup_by(stage => stage.step)
+  stages
+}
+
+// A premium, a share in quarters and a limit for each of some layers that can all be stacked.
+type Price = Int where 0 <= it <= 2
+type Tower = List<(Price, Few, u8)> where 3 <= it.size <= 4
+
+// Frequent floods of an odd cost keep the first grids' brackets wide, and premiums often tie.
+fn pool_and_tower(reserves: LargeReserves, tower: Tower) -> (Pool, List<Offer>) {
+  floods: List<(Int, F64)> = [(37, 40.0), (1511, 0.5), (reserves / 2, 0.1), (reserves, 0.02)]
+  catalog = floods.map(((cost, rate)) => Flood { rate, cost: Money.units(cost) })
+  quotes = List.filled_by(tower.size, at => {
+    (premium, quarters, limit) = tower[at]
+    Quote { premium, retention: 100 + 600 * at, limit: 90 + 2 * Int(limit), quarters }
+  })
+
+  (Pool { catalog, reserves: Money.units(reserves + 4000), target: 0 }, offers_of(quotes))
+}
+
+test "no grid goes on a stack that's sure to get no row, and the report is as if all had theirs" (
+  reserves: LargeReserves,
+  tower: Tower,
+  pick: u8,
+) {
+  (bare, offers) = pool_and_tower(reserves, tower)
+  stacks = find_stacks(offers, bare.reserves, 3)
+
+  // Nothing meets the first target, and everything the last. Some stack is close to the others.
+  near = bare.assess(stacks[Int(pick) % stacks.size].cover, 8000).bracket
+  aimed = Pool { ..bare, target: each(0, near.low, near.high, 0.999) }
+
+  alone = aimed.stages(Cover(Offer { name: no_cover_name, contract: no_cover }))
+  covers = offers.map(offer => Cover(offer)) + stacks.map(stack => stack.cover)
+  staged = covers.map(cover => aimed.stages(cover))
+  full = staged.map(stages => stages[stages.size - 1])
+  cheapest = cheapest_passing(full, aimed.target)
+
+  var grids = alone.size + staged[..offers.size].sum(stages => stages.size)
+  for at in offers.size..covers.size {
+    premium = covers[at].premium
+    if cheapest is some(chosen) and chosen.cover.premium < premium { break }
+
+    // To get a row, it has to meet the target and beat any that came before it at its price. If
+    // nothing passes, it has to come nearer than the first grid showed another stack to be.
+    bars = if cheapest is none {
+      staged[offers.size..].map(stages => stages[0].bracket.high)
+    } else {
+      full[..at].filter(each => each.cover.premium == premium).map(each => each.bracket.high)
+        + [aimed.target]
+    }
+
+    hopeless = staged[at].find_where(stage => bars.any(bar => bar < stage.bracket.low))
+    grids += hopeless.map(stage => stage + 1) else staged[at].size
+  }
+
+  earlier_calls = Panjer.annual_totals.calls.size
+  comparison = aimed.compare(offers, 8000, stacks)
+  expect Panjer.annual_totals.calls.size - earlier_calls <= 2 * grids
+
+  expected = Comparison {
+    uncovered: alone[alone.size - 1],
+    offers: copy full[..offers.size],
+    stacks: copy full[offers.size..],
+    stack_count: stacks.size,
+    cheapest,
+  }
+
+  expect report.render(aimed, comparison, 3) == report.render(aimed, expected, 3)
 }
 
 test "a deductible can let a cheaper offer pass, or the pool alone" {
