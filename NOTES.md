@@ -17,6 +17,8 @@ None.
    one offer. A flood counts at the rate and cost in its cells.
 7. The closing lines never call an offer, a stack or the pool alone safe unless its own row says
    "passes".
+8. Skipping work on a stack never changes the report. Each row has the bounds and grid step that it
+   would if every stack were refined in full, and the same stacks have rows.
 
 ## Other rules
 - The premium is paid out of the reserves, and losses that equal what's left exhaust them.

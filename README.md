@@ -172,10 +172,13 @@ A catalog of a million floods and five offers typically takes under a second. Ti
 times the number of different rounded losses, so an offer very close to the target can take half a
 minute at the default limit, and a hundred times that with ten times the cells.
 
-Stacks are bracketed from the cheapest up, and none that costs more than something that passes. Each
-takes about as long as an offer, so if nothing passes, 8,000 stacks on 50,000 floods take over two
-minutes. They're all counted first, which takes a second or two for 20,000 offers, and grows with the
-square of their number.
+Stacks are bracketed from the cheapest up, and none that costs more than something that passes. A stack's
+refining is paused once it fails, or is riskier than something that passes at the same premium. If
+nothing passes, it's resumed for those that could still be the nearest. So a stack with a row has had
+just the grids that an offer would, and most others take only one or two. On 50,000 floods, 1,474 stacks
+take about ten seconds, but those that are all but tied for a row each take as long as an offer. Stacks
+are all counted first, which takes a second or two for 20,000 offers, and grows with the square of their
+number.
 
 ## What's proved, and what's tested
 The proofs cover the way from the floods and offers, once they're read, to the call of the C code, and
@@ -214,9 +217,13 @@ less its premium.
   optimistic. That the same goes for the exact sum is only tested.
 - **Refining.** Each cover is refined for the pool's target, and its bounds are the tightest that any
   grid tried gave. No grid has more cells than `--max-cells`, and none is tried after one whose bounds
-  are 0.000000001 apart. A cover is left undecided only if its bounds are that close, or its grid step
-  rounds no loss that can happen, or that step is the finest of 1, 2 or 5 times a power of ten that fits
-  `--max-cells`. **That a grid with that step was really tried is only tested.**
+  are 0.000000001 apart. Unless it's paused, a cover is left undecided only if its bounds are that close,
+  or its grid step rounds no loss that can happen, or that step is the finest of 1, 2 or 5 times a power
+  of ten that fits `--max-cells`. **That a grid with that step was really tried is only tested.**
+- **Pausing.** Nothing that has a row is left paused. If there's a choice, a paused stack fails, or costs
+  no less and has an optimistic bound above the choice's pessimistic one. If there's none, it fails, and
+  its optimistic bound is above another stack's pessimistic one. That a stack is paused promptly,
+  and that one that's resumed gets the same grids as if it hadn't been, are only tested.
 - **The choice.** A row says "passes" exactly when its pessimistic bound meets the target. If any offer
   or stack passes, one that passes is chosen. None that passes has a lower premium, and none at the same
   premium has a lower pessimistic bound. An offer whose premium takes all the reserves is never chosen.
@@ -247,6 +254,8 @@ those that it rounded down add up to at most 1, and the bounds from all the grid
   slow model that tries every set on every cent. On up to five, each stack's bracket is compared with
   the model's chance and with that of one equivalent offer, and the choice with bracketing them all. The
   built program is compared with closed forms, on 50,000 floods and on 10,000 stacks.
+- **The work on stacks.** On generated stacks that take several grids, the report is compared with the
+  one from refining them all in full, and the grids are counted. The built program is timed on 1,474.
 - **A deductible as a whole.** That comparison of up to five offers, their stacks and the pool alone is
   also made with generated deductibles, below, inside and above the layers. The built program is compared
   with a closed form on a million floods.

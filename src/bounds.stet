@@ -124,8 +124,11 @@ fn grid_within(cells: CellCount, exact: Grid) -> Grid {
 const first_cells = 1000
 
 // A bracket, the step of the last grid that was tried for it, and whether that's as fine a grid as
-// any limit on cells would give.
-pub data Estimate { bracket: Bracket, step: Cents, is_finest: Bool }
+// any limit on cells would give. If refining was paused, `next_cells` is the next grid's limit.
+pub data Estimate { bracket: Bracket, step: Cents, is_finest: Bool, next_cells: CellCount? = none }
+
+// Where refining was paused.
+pub data Progress { bracket: Bracket, next_cells: CellCount }
 
 // Whether `chance` is such a bound for all of these losses, on a grid that was made for these
 // funds.
@@ -138,22 +141,37 @@ pub spec fn is_bound_for(chance: Chance, losses: [Loss], cents: Int, outlook: Ou
 }
 
 // Tries finer and finer grids, until the bracket is settled or no finer grid is allowed or could
-// help.
+// help. It pauses sooner if the chance turns out to be above `ceiling`. Given that as `earlier`, it
+// goes on with the very grids that it would have tried.
 pub fn refine(
   take losses: List<Loss>,
   funds: Funds,
   target: Chance,
   max_cells: CellCount,
+  ceiling: Chance = 1,
+  earlier: Progress? = none,
 ) -> Estimate {
   // Each end of the bracket comes from a grid, and no grid that was tried gave a tighter one.
   claim is_bound_for(result.bracket.low, old losses, funds.units, :optimistic)
+    or earlier?.bracket.low == result.bracket.low
   claim is_bound_for(result.bracket.high, old losses, funds.units, :pessimistic)
+    or earlier?.bracket.high == result.bracket.high
+  claim if earlier is some(had) {
+    had.bracket.low <= result.bracket.low and result.bracket.high <= had.bracket.high
+  }
+
   claim every bracket_on returned tried {
     tried.low <= result.bracket.low and result.bracket.high <= tried.high
   }
 
-  // It only leaves the target undecided if no finer grid is allowed or could help.
-  claim if result.bracket.low <= target < result.bracket.high {
+  // It only pauses above the ceiling, and never tries another grid from there.
+  claim if result.next_cells is not none { result.bracket.low > ceiling }
+  claim before bracket_on(_, _) {
+    every bracket_on returned tried { tried.low <= ceiling }
+  }
+
+  // Otherwise it only leaves the target undecided if no finer grid is allowed or could help.
+  claim if result.next_cells is none and result.bracket.low <= target < result.bracket.high {
     result.step == Grid.with_round_step(funds, max_cells).step
       or rounds_nothing(result.step, old losses, funds)
       or result.bracket.high.units - result.bracket.low.units == 1
@@ -164,26 +182,32 @@ pub fn refine(
     every bracket_on returned tried { tried.high.units - tried.low.units > 1 }
   }
 
+  claim if result.next_cells is not none { result.bracket.high - result.bracket.low > 0.000000001 }
   claim before Panjer.annual_totals(_, size, _) { size <= max_cells }
 
   losses.sort_by_int(loss => loss.amount.units)
   exact = exact_grid(losses, funds)
 
-  var bracket = Bracket { low: 0, high: 1 }, cells = min(first_cells, max_cells), last_step = 0
+  var bracket = earlier?.bracket else Bracket { low: 0, high: 1 }
+  var cells = min(earlier?.next_cells else first_cells, max_cells), last_step = 0
   loop {
-    // The first grid's bounds replace both ends of the bracket that this starts with.
-    invariant if last_step == 0 {
-      bracket.low == 0 and bracket.high == 1
-    } else {
-      is_bound_for(bracket.low, old losses, funds.units, :optimistic)
-        and is_bound_for(bracket.high, old losses, funds.units, :pessimistic)
-    }
+    // The first grid's bounds replace both ends of the widest bracket.
+    invariant is_bound_for(bracket.low, old losses, funds.units, :optimistic)
+      or earlier?.bracket.low == bracket.low
+      or (last_step == 0 and bracket.low == 0)
+    invariant is_bound_for(bracket.high, old losses, funds.units, :pessimistic)
+      or earlier?.bracket.high == bracket.high
+      or (last_step == 0 and bracket.high == 1)
 
     invariant 1 <= cells <= max_cells
-    invariant bracket.high.units - bracket.low.units > 1
+    invariant last_step == 0 or bracket.high.units - bracket.low.units > 1
 
     grid = grid_within(cells, exact)
     if grid.step != last_step {
+      if last_step != 0 and bracket.low > ceiling {
+        return Estimate { bracket, step: last_step, is_finest: false, next_cells: cells }
+      }
+
       // Every grid's bounds are true, and a finer grid's aren't always the tighter ones.
       next = bracket_on(losses, grid)
       bracket = Bracket { low: max(bracket.low, next.low), high: min(bracket.high, next.high) }

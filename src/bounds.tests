@@ -107,6 +107,20 @@ test "a bracket that's decided but wide is still refined" {
   expect refine(near_thirds, 1_000_000, 0.5, 1_000_000).step == 2000
 }
 
+test "refining pauses above its ceiling, and goes on with the grids that it would have tried" {
+  whole = refine(near_thirds, 1_000_000, 0.001, 1_000_000)
+  calls = Panjer.annual_totals.calls.size
+  expect refine(near_thirds, 1_000_000, 0.001, 1_000_000, ceiling: whole.bracket.low) == whole
+
+  paused = refine(near_thirds, 1_000_000, 0.001, 1_000_000, ceiling: 0.001751621)
+  expect paused.step == 100_000 and paused.next_cells == 2000
+
+  earlier = Progress { bracket: paused.bracket, next_cells: 2000 }
+  expect refine(near_thirds, 1_000_000, 0.001, 1_000_000, earlier: earlier) == whole
+  sizes = Panjer.annual_totals.calls.map(call => call.args.cells)
+  expect sizes[2 * calls..] == sizes[..calls]
+}
+
 test "refining stops once the bounds are as close as nine places allow" {
   losses = [Loss { amount: 333_320, rate: 1e-4 }, Loss { amount: 0.01, rate: 1e-9 }]
   expect refine(losses, 1_000_000, each(0, 0.00000005), 100_000).bracket

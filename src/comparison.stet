@@ -1,10 +1,10 @@
 // Judges offers and stacks against the pool's target, and picks the cheapest that passes.
 import csv
 import ./amounts { Chance, Money, Rate }
-import ./bounds { Bracket, is_bound_for }
+import ./bounds { Bracket, Progress, is_bound_for }
 import ./contract { Contract, Offer, no_cover }
 import ./cover { Cover, recovered }
-import ./grid { CellCount, Cents, Funds }
+import ./grid { CellCount, Cents, Funds, Outlook }
 import ./merging { Loss }
 import ./stacks { Stack, is_by_premium }
 
@@ -17,7 +17,14 @@ pub data Pool { catalog: List<Flood>, reserves: Money, target: Chance, deductibl
 
 // `step` is none if the premium alone exhausts the reserves, so that no grid was needed.
 // `is_finest` says that no higher limit on cells would give a finer grid.
-pub data Assessment { cover: Cover, bracket: Bracket, step: Cents?, is_finest: Bool }
+// `next_cells` is only there for a stack whose refining was paused, since it gets no row.
+pub data Assessment {
+  cover: Cover,
+  bracket: Bracket,
+  step: Cents?,
+  is_finest: Bool,
+  next_cells: CellCount? = none,
+}
 
 // The name of the row for the pool alone.
 pub const no_cover_name = "(no cover)"
@@ -30,6 +37,22 @@ pub data Comparison {
   stacks: List<Assessment> = [],
   stack_count: Int = 0,
   cheapest: Assessment?,
+}
+
+// Whether all that was paused are stacks that no finer grid could get a row.
+pub spec fn Comparison.is_conclusive(self, target: Chance) -> Bool {
+  @uncovered.next_cells is none
+    and @cheapest?.next_cells is none
+    and (every offer in @offers { offer.next_cells is none })
+    and every stack in @stacks {
+      stack.next_cells is none
+        or if @cheapest is some(chosen) {
+          stack.bracket.low > target
+            or (stack.cover.premium >= chosen.cover.premium and is_beaten(stack, [chosen]))
+        } else {
+          stack.bracket.low > target and is_beaten(stack, @stacks)
+        }
+    }
 }
 
 // Whether `losses` has the pool's part of every flood in the catalog, each at its own rate.
@@ -50,26 +73,52 @@ fn Pool.retained_losses(self, cover: Cover) -> List<Loss> {
   })
 }
 
-// Whether both ends of `bracket` are bounds for what the pool retains under these contracts, on
-// grids made for the reserves less their premiums. If that leaves nothing, ruin is certain.
-spec fn Pool.is_bracket_for(self, contracts: [Contract], bracket: Bracket) -> Bool {
+// Whether `chance` is a bound for what the pool retains under these contracts, on a grid made for
+// the reserves less their premiums. If that leaves nothing, ruin is certain.
+spec fn Pool.is_bound_under(self, contracts: [Contract], chance: Chance, outlook: Outlook) -> Bool {
   cents = @reserves.units - contracts.sum(each => each.premium.units)
   if cents <= 0 {
-    bracket.low == 1 and bracket.high == 1
+    chance == 1
   } else {
     any Pool.retained_losses returned losses {
-      @retains(losses, contracts)
-        and is_bound_for(bracket.low, losses, cents, :optimistic)
-        and is_bound_for(bracket.high, losses, cents, :pessimistic)
+      @retains(losses, contracts) and is_bound_for(chance, losses, cents, outlook)
     }
   }
 }
 
-fn Pool.assess(self, cover: Cover, max_cells: CellCount) -> Assessment {
+spec fn Pool.is_bracket_for(self, contracts: [Contract], bracket: Bracket) -> Bool {
+  @is_bound_under(contracts, bracket.low, :optimistic)
+    and @is_bound_under(contracts, bracket.high, :pessimistic)
+}
+
+// Whether `later` is for the same cover as `earlier`, and each of its bounds is as it was or comes
+// from a grid that gave a tighter one.
+spec fn Pool.narrows(self, later: Assessment, earlier: Assessment) -> Bool {
+  (low, high) = (later.bracket.low, later.bracket.high)
+  later.cover == earlier.cover
+    and earlier.bracket.low <= low
+    and high <= earlier.bracket.high
+    and (low == earlier.bracket.low or @is_bound_under(later.cover.contracts, low, :optimistic))
+    and (high == earlier.bracket.high or @is_bound_under(later.cover.contracts, high, :pessimistic))
+    and (earlier.next_cells is not none or later == earlier)
+}
+
+fn Assessment.new(cover: Cover, estimate: bounds.Estimate) -> Assessment {
+  Assessment {
+    cover,
+    bracket: estimate.bracket,
+    step: estimate.step,
+    is_finest: estimate.is_finest,
+    next_cells: estimate.next_cells,
+  }
+}
+
+fn Pool.assess(self, cover: Cover, max_cells: CellCount, ceiling: Chance = 1) -> Assessment {
   claim result.cover == cover
   claim @is_bracket_for(cover.contracts, result.bracket)
   claim if cover.premium >= @reserves { result.bracket.low == 1 }
-  claim every bounds.refine returned estimate { result.bracket == estimate.bracket }
+  claim every bounds.refine returned estimate { result == Assessment(cover, estimate) }
+  claim if result.next_cells is not none { result.bracket.low > ceiling }
 
   funds = Funds.of(@reserves - cover.premium) else return Assessment {
     cover,
@@ -78,13 +127,22 @@ fn Pool.assess(self, cover: Cover, max_cells: CellCount) -> Assessment {
     is_finest: true,
   }
 
-  estimate = bounds.refine(@retained_losses(cover), funds, @target, max_cells)
-  Assessment {
-    cover,
-    bracket: estimate.bracket,
-    step: estimate.step,
-    is_finest: estimate.is_finest,
-  }
+  Assessment(cover, bounds.refine(@retained_losses(cover), funds, @target, max_cells, ceiling))
+}
+
+// Goes on refining a paused assessment, unless it's above this ceiling too.
+fn Pool.resume(self, paused: Assessment, max_cells: CellCount, ceiling: Chance) -> Assessment {
+  claim @narrows(result, paused)
+  claim every bounds.refine returned estimate { result == Assessment(paused.cover, estimate) }
+  claim if result.next_cells is not none { result.bracket.low > ceiling }
+
+  next_cells = paused.next_cells else return paused
+  if paused.bracket.low > ceiling { return paused }
+
+  funds = Funds.of(@reserves - paused.cover.premium) else panic("it has had a grid")
+  earlier = Progress { bracket: paused.bracket, next_cells }
+  losses = @retained_losses(paused.cover)
+  Assessment(paused.cover, bounds.refine(losses, funds, @target, max_cells, ceiling, earlier))
 }
 
 // Between equal premiums, it takes the lower pessimistic bound, and then the earlier one.
@@ -99,7 +157,22 @@ spec fn undercuts(assessed: [Assessment], premium: Money, target: Chance) -> Boo
   any each in assessed { each.bracket.high <= target and each.cover.premium < premium }
 }
 
-// Assesses the stacks in order, until one costs more than an offer or a stack that passes.
+// Whether one of these has a pessimistic bound that no grid could bring the stack's down to.
+spec fn is_beaten(stack: Assessment, others: [Assessment]) -> Bool {
+  any other in others { other.bracket.high < stack.bracket.low }
+}
+
+// Whether one of those also passes, at the same premium.
+spec fn loses_tie(stack: Assessment, others: [Assessment], target: Chance) -> Bool {
+  any other in others {
+    other.bracket.high < stack.bracket.low
+      and other.bracket.high <= target
+      and other.cover.premium == stack.cover.premium
+  }
+}
+
+// Assesses the stacks in order, until one costs more than an offer or a stack that passes. Each is
+// paused as soon as it fails, or is riskier than something that passes at the same premium.
 fn Pool.assess_stacks(
   self,
   stacks: [Stack],
@@ -111,6 +184,13 @@ fn Pool.assess_stacks(
   claim every i, each in result { each.cover == stacks[i].cover }
   claim every each in result { @is_bracket_for(each.cover.contracts, each.bracket) }
   claim before bounds.refine(_, _, target, limit) { target == @target and limit == max_cells }
+  claim every each in result {
+    each.next_cells is none
+      or each.bracket.low > @target
+      or loses_tie(each, offers, @target)
+      or loses_tie(each, result, @target)
+  }
+
   claim every i, stack in stacks {
     (i >= result.size)
       == (undercuts(offers, stack.cover.premium, @target)
@@ -118,26 +198,55 @@ fn Pool.assess_stacks(
   }
 
   var assessed = List<Assessment>()
-  var lowest_passing = cheapest_passing(offers, @target)?.cover.premium
+  var best = cheapest_passing(offers, @target)
   for at, stack in stacks {
     invariant assessed.size == at
+    invariant if best is some(rival) {
+      rival.bracket.high <= @target and (offers.has(rival) or assessed.has(rival))
+    }
+
     invariant every premium: Money {
-      (lowest_passing is some(lowest) and lowest < premium)
+      (best is some(rival) and rival.cover.premium < premium)
         == (undercuts(offers, premium, @target) or undercuts(assessed, premium, @target))
     }
 
     invariant every i in 0..at {
-      not (lowest_passing is some(lowest) and lowest < stacks[i].cover.premium)
+      not (best is some(rival) and rival.cover.premium < stacks[i].cover.premium)
     }
 
-    if lowest_passing is some(premium) and stack.cover.premium > premium { break }
+    var ceiling = @target
+    if best is some(rival) {
+      if rival.cover.premium < stack.cover.premium { break }
+      if rival.cover.premium == stack.cover.premium { ceiling = rival.bracket.high }
+    }
 
-    assessment = @assess(stack.cover, max_cells)
-    if assessment.bracket.verdict(@target) is :passes { lowest_passing = stack.cover.premium }
+    assessment = @assess(stack.cover, max_cells, ceiling)
+    if assessment.bracket.high <= ceiling { best = assessment }
     assessed.push(assessment)
   }
 
   assessed
+}
+
+// If nothing passes, the stack with the lowest pessimistic bound gets a row. This resumes each
+// stack that could still be that one. Taking the likeliest first rules most of the others out.
+fn Pool.refine_nearest(self, edit stacks: List<Assessment>, max_cells: CellCount) {
+  claim stacks.size == (old stacks).size
+  claim every i, stack in stacks { @narrows(stack, (old stacks)[i]) }
+  claim every stack in stacks { stack.next_cells is none or is_beaten(stack, stacks) }
+  claim before bounds.refine(_, _, target, limit) { target == @target and limit == max_cells }
+
+  order = List.filled_by(stacks.size, at => at).sorted_by(at => stacks[at].bracket.high)
+  var lowest: Chance = 1
+  for done, at in order {
+    invariant lowest == 1 or any stack in stacks { stack.bracket.high <= lowest }
+    invariant every i in order[..done] {
+      stacks[i].next_cells is none or stacks[i].bracket.low > lowest
+    }
+
+    stacks[at] = @resume(stacks[at], max_cells, lowest)
+    lowest = min(lowest, stacks[at].bracket.high)
+  }
 }
 
 pub fn Pool.compare(
@@ -176,8 +285,10 @@ pub fn Pool.compare(
     result.uncovered.bracket,
   )
 
-  // Each is refined for the pool's own target, and as far as the limit that was given.
+  // Each is refined for the pool's own target, and as far as the limit that was given, unless
+  // it's a stack that's sure to get no row.
   claim before bounds.refine(_, _, target, limit) { target == @target and limit == max_cells }
+  claim result.is_conclusive(@target)
 
   // The choice is one of them, and its pessimistic bound meets the target.
   claim if result.cheapest is some(chosen) {
@@ -205,7 +316,10 @@ pub fn Pool.compare(
   var assessed = List<Assessment>()
   for offer in offers { assessed.push(@assess(Cover(offer), max_cells)) }
 
-  stacked = @assess_stacks(stacks, assessed, max_cells)
+  var stacked = @assess_stacks(stacks, assessed, max_cells)
   cheapest = cheapest_passing(assessed + stacked, @target)
+  prove every each in assessed { @is_bracket_for(each.cover.contracts, each.bracket) }
+  if cheapest is none { @refine_nearest(edit stacked, max_cells) }
+  prove every each in stacked { @is_bracket_for(each.cover.contracts, each.bracket) }
   Comparison { uncovered, offers: assessed, stacks: stacked, stack_count: stacks.size, cheapest }
 }

@@ -466,6 +466,32 @@ test "if nothing passes, the nearest stack is shown" with scenarios {
   )
 }
 
+test "the nearest stack is refined in full, though its first grid shows that it fails"
+    with scenarios {
+  report = """
+    Catalog:  2 floods
+    Reserves: 107,000.00
+    Target:   at most a 0.001000000 chance of exhausting the reserves in a year
+    Stacks:   3 of up to 2 offers
+
+    Offer        Premium   Optimistic  Pessimistic  Grid step  Verdict
+    (no cover)      0.00  0.020485495  0.020485496   7,867.49  fails
+    Low         1,500.00  0.020485495  0.020485496   7,867.49  fails
+    Mid           900.00  0.020485495  0.020485496   7,867.49  fails
+    High        3,300.00  0.020485495  0.020485496   7,867.49  fails
+    Mid + High  4,200.00  0.019692952  0.019692953     100.00  fails
+
+    No offer passes.
+
+    """
+  expect_run(
+    "rate,cost\n5,7867.49\n0.02,138000\n",
+    ["Low,1500,20000,30000,0.5", "Mid,900,50000,30000,0.5", "High,3300,80000,30000,1"],
+    "--reserves 107000 --target 0.001 --stack 2",
+    CommandResult { exit_code: 1, stdout: report },
+  )
+}
+
 test "shares of one layer are stacked only up to 1" with scenarios {
   report = """
     Catalog:  1 flood

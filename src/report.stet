@@ -14,6 +14,8 @@ table verdict_word(verdict: Verdict) -> Str {
 fn money_text(amount: Money) -> Text { amount.text().with_commas() }
 
 fn row(assessment: Assessment, target: Chance) -> List<Text> {
+  // A row never shows the wider bounds of a stack whose refining was paused.
+  proved require assessment.next_cells is none
   claim result.first() == assessment.cover.name
 
   // A row says "passes" exactly when the pessimistic bound that it shows meets the target.
@@ -45,7 +47,8 @@ fn could_be_cheapest(assessment: Assessment, cheapest: Assessment?, target: Chan
 
 // Returns the stacks that get a row, in stack order.
 fn shown_stacks(comparison: Comparison, target: Chance) -> List<Assessment> {
-  claim every shown in result { comparison.stacks.has(shown) }
+  proved require comparison.is_conclusive(target)
+  claim every shown in result { comparison.stacks.has(shown) and shown.next_cells is none }
 
   // A stack that's chosen has a row, and so does one that might yet pass for less.
   claim every stack in comparison.stacks {
@@ -122,6 +125,8 @@ fn conclusion(comparison: Comparison, target: Chance) -> Text {
 }
 
 pub fn render(pool: Pool, comparison: Comparison, stack_size: StackSize = 1) -> Text {
+  proved require comparison.is_conclusive(pool.target)
+
   // Every row's verdict, and the conclusion, go by the pool's own target.
   claim before row(_, target) { target == pool.target }
   claim before conclusion(concluded, target) { concluded == comparison and target == pool.target }
