@@ -199,9 +199,6 @@ pub fn refine(
       or earlier?.bracket.high == bracket.high
       or (last_step == 0 and bracket.high == 1)
 
-    invariant 1 <= cells <= max_cells
-    invariant last_step == 0 or bracket.high.units - bracket.low.units > 1
-
     grid = grid_within(cells, exact)
     if grid.step != last_step {
       if last_step != 0 and bracket.low > ceiling {

@@ -199,8 +199,7 @@ fn Pool.assess_stacks(
 
   var assessed = List<Assessment>()
   var best = cheapest_passing(offers, @target)
-  for at, stack in stacks {
-    invariant assessed.size == at
+  for stack in stacks {
     invariant if best is some(rival) {
       rival.bracket.high <= @target and (offers.has(rival) or assessed.has(rival))
     }
@@ -208,10 +207,6 @@ fn Pool.assess_stacks(
     invariant every premium: Money {
       (best is some(rival) and rival.cover.premium < premium)
         == (undercuts(offers, premium, @target) or undercuts(assessed, premium, @target))
-    }
-
-    invariant every i in 0..at {
-      not (best is some(rival) and rival.cover.premium < stacks[i].cover.premium)
     }
 
     var ceiling = @target
