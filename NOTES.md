@@ -25,8 +25,8 @@ None.
 - The members pay the deductible on every flood, or its whole cost if that's less, under every offer and
   stack and with no cover. Retentions are still measured from the bottom of the whole cost.
 - A layer that starts below the deductible is credited only for its part above it, and is neither
-  refused nor pointed out. The offer keeps its premium, its row and its stacks. It's its share of the
-  part above that's rounded down to a cent.
+  refused nor pointed out. The offer keeps its premium, its row and its stacks. Its share of that
+  part is rounded down to a cent.
 - "Cheapest" means the lowest premium, not the premium less expected recoveries.
 - A contract applies to each flood separately, however many there are in the year. An offers file with a
   column for a yearly cap or a reinstatement is refused.

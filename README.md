@@ -138,7 +138,8 @@ A cell may be in quotes, but a file is refused if any cell, even in the header, 
 line. Otherwise two stray quotation marks, such as ditto marks, would hide the rows between them.
 
 A file that doesn't end with a line end is read, with a warning that it may be cut short. **A cut just
-after a line end can't be seen,** so check the count on the report's "Catalog:" line, and the offers' rows.
+after a line end can't be seen,** so check the count on the report's "Catalog:" line, and that each offer
+has a row.
 
 Under the header `rate,cost,note`, the row `0.01,250,000` could mean a cost of 250,000 with no note, or
 of 250 with the note "000". So a row is refused when all of these are true, ignoring spaces and quotes
@@ -222,8 +223,8 @@ less its premium.
   of ten that fits `--max-cells`. **That a grid with that step was really tried is only tested.**
 - **Pausing.** Nothing that has a row is left paused. If there's a choice, a paused stack fails, or costs
   no less and has an optimistic bound above the choice's pessimistic one. If there's none, it fails, and
-  its optimistic bound is above another stack's pessimistic one. That a stack is paused promptly,
-  and that one that's resumed gets the same grids as if it hadn't been, are only tested.
+  its optimistic bound is above another stack's pessimistic one. That a stack is paused promptly, and
+  that resuming it tries the same grids as if it had never stopped, are only tested.
 - **The choice.** A row says "passes" exactly when its pessimistic bound meets the target. If any offer
   or stack passes, one that passes is chosen. None that passes has a lower premium, and none at the same
   premium has a lower pessimistic bound. An offer whose premium takes all the reserves is never chosen.

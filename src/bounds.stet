@@ -141,8 +141,8 @@ pub spec fn is_bound_for(chance: Chance, losses: [Loss], cents: Int, outlook: Ou
 }
 
 // Tries finer and finer grids, until the bracket is settled or no finer grid is allowed or could
-// help. It pauses sooner if the chance turns out to be above `ceiling`. Given that as `earlier`, it
-// goes on with the very grids that it would have tried.
+// help. It pauses sooner if the chance turns out to be above `ceiling`. Given its progress as
+// `earlier`, it goes on with the very grids that it would have tried.
 pub fn refine(
   take losses: List<Loss>,
   funds: Funds,

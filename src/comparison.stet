@@ -39,7 +39,7 @@ pub data Comparison {
   cheapest: Assessment?,
 }
 
-// Whether all that was paused are stacks that no finer grid could get a row.
+// Whether only stacks are paused, and only those that would get no row on any finer grid.
 pub spec fn Comparison.is_conclusive(self, target: Chance) -> Bool {
   @uncovered.next_cells is none
     and @cheapest?.next_cells is none
@@ -104,6 +104,8 @@ spec fn Pool.narrows(self, later: Assessment, earlier: Assessment) -> Bool {
 }
 
 fn Assessment.new(cover: Cover, estimate: bounds.Estimate) -> Assessment {
+  claim result.bracket == estimate.bracket and result.next_cells == estimate.next_cells
+
   Assessment {
     cover,
     bracket: estimate.bracket,
