@@ -123,12 +123,25 @@ fn grid_within(cells: CellCount, exact: Grid) -> Grid {
 
 const first_cells = 1000
 
-// A bracket, the step of the last grid that was tried for it, and whether that's as fine a grid as
-// any limit on cells would give. If refining was paused, `next_cells` is the next grid's limit.
-pub data Estimate { bracket: Bracket, step: Cents, is_finest: Bool, next_cells: CellCount? = none }
+// Where the refining of a bracket stands.
+pub type Stage =
+  // The pool has no funds, so there's nothing to put a grid on.
+  | gridless
+  // There's another grid to try, with at most `next_cells`.
+  | paused(next_cells: CellCount)
+  // `step` is the last grid's. `is_finest` says that no limit on cells would give a finer one.
+  | finished(step: Cents, is_finest: Bool)
 
-// Where refining was paused.
-pub data Progress { bracket: Bracket, next_cells: CellCount }
+pub data Estimate { bracket: Bracket, stage: Stage }
+
+pub const certain_ruin = Estimate { bracket: Bracket { low: 1, high: 1 }, stage: :gridless }
+
+pub fn Estimate.is_paused(self) -> Bool { @stage is :paused(_) }
+
+// Returns the step of the grid on which refining finished.
+pub fn Estimate.step(self) -> Cents? {
+  if @stage is :finished(step, _) { step } else { none }
+}
 
 // Whether `chance` is such a bound for all of these losses, on a grid that was made for these
 // funds.
@@ -141,7 +154,7 @@ pub spec fn is_bound_for(chance: Chance, losses: [Loss], cents: Int, outlook: Ou
 }
 
 // Tries finer and finer grids, until the bracket is settled or no finer grid is allowed or could
-// help. It pauses sooner if the chance turns out to be above `ceiling`. Given its progress as
+// help. It pauses sooner if the chance turns out to be above `ceiling`. Given that estimate as
 // `earlier`, it goes on with the very grids that it would have tried.
 pub fn refine(
   take losses: List<Loss>,
@@ -149,8 +162,11 @@ pub fn refine(
   target: Chance,
   max_cells: CellCount,
   ceiling: Chance = 1,
-  earlier: Progress? = none,
+  earlier: Estimate? = none,
 ) -> Estimate {
+  proved require if earlier is some(had) { had.is_paused() }
+  claim result.stage is not :gridless
+
   // Each end of the bracket comes from a grid, and no grid that was tried gave a tighter one.
   claim is_bound_for(result.bracket.low, old losses, funds.units, :optimistic)
     or earlier?.bracket.low == result.bracket.low
@@ -165,15 +181,16 @@ pub fn refine(
   }
 
   // It only pauses above the ceiling, and never tries another grid from there.
-  claim if result.next_cells is not none { result.bracket.low > ceiling }
+  claim if result.is_paused() { result.bracket.low > ceiling }
   claim before bracket_on(_, _) {
     every bracket_on returned tried { tried.low <= ceiling }
   }
 
   // Otherwise it only leaves the target undecided if no finer grid is allowed or could help.
-  claim if result.next_cells is none and result.bracket.low <= target < result.bracket.high {
-    result.step == Grid.with_round_step(funds, max_cells).step
-      or rounds_nothing(result.step, old losses, funds)
+  claim if result.stage is :finished(step, _)
+      and result.bracket.low <= target < result.bracket.high {
+    step == Grid.with_round_step(funds, max_cells).step
+      or rounds_nothing(step, old losses, funds)
       or result.bracket.high.units - result.bracket.low.units == 1
   }
 
@@ -182,14 +199,15 @@ pub fn refine(
     every bracket_on returned tried { tried.high.units - tried.low.units > 1 }
   }
 
-  claim if result.next_cells is not none { result.bracket.high - result.bracket.low > 0.000000001 }
+  claim if result.is_paused() { result.bracket.high - result.bracket.low > 0.000000001 }
   claim before Panjer.annual_totals(_, size, _) { size <= max_cells }
 
   losses.sort_by_int(loss => loss.amount.units)
   exact = exact_grid(losses, funds)
 
   var bracket = earlier?.bracket else Bracket { low: 0, high: 1 }
-  var cells = min(earlier?.next_cells else first_cells, max_cells), last_step = 0
+  start = if earlier?.stage is some(:paused(next_cells)) { next_cells } else { first_cells }
+  var cells = min(start, max_cells), last_step = 0
   loop {
     // The first grid's bounds replace both ends of the widest bracket.
     invariant is_bound_for(bracket.low, old losses, funds.units, :optimistic)
@@ -202,7 +220,7 @@ pub fn refine(
     grid = grid_within(cells, exact)
     if grid.step != last_step {
       if last_step != 0 and bracket.low > ceiling {
-        return Estimate { bracket, step: last_step, is_finest: false, next_cells: cells }
+        return Estimate { bracket, stage: :paused(cells) }
       }
 
       // Every grid's bounds are true, and a finer grid's aren't always the tighter ones.
@@ -213,7 +231,7 @@ pub fn refine(
 
     if bracket.is_settled(target) or exact.cells <= cells or cells == max_cells {
       is_finest = grid.step == grid_within(most_cells, exact).step
-      return Estimate { bracket, step: grid.step, is_finest }
+      return Estimate { bracket, stage: :finished(grid.step, is_finest) }
     }
 
     cells = min(cells * 2, max_cells)

@@ -80,8 +80,7 @@ test "a grid that rounds nothing is used if it fits" {
   // The chance of four or more is 0.00175162255...
   expect refine(thirds, 1_000_000, 0.005, 100_000) == Estimate {
     bracket: Bracket { low: 0.001751622, high: 0.001751623 },
-    step: 33_333_333,
-    is_finest: true,
+    stage: :finished(step: 33_333_333, is_finest: true),
   }
 
   expect Panjer.annual_totals.calls.size == 2
@@ -91,8 +90,7 @@ test "a flood that never happens doesn't keep the grid from being exact" {
   expect refine(thirds + [Loss { amount: 0.01, rate: 0.0 }], 1_000_000, 0.005, 100_000)
     == Estimate {
       bracket: Bracket { low: 0.001751622, high: 0.001751623 },
-      step: 33_333_333,
-      is_finest: true,
+      stage: :finished(step: 33_333_333, is_finest: true),
     }
 }
 
@@ -104,7 +102,7 @@ test "the grid is refined until the target is decided, and no further" {
 }
 
 test "a bracket that's decided but wide is still refined" {
-  expect refine(near_thirds, 1_000_000, 0.5, 1_000_000).step == 2000
+  expect refine(near_thirds, 1_000_000, 0.5, 1_000_000).step() == 2000
 }
 
 test "refining pauses above its ceiling, and goes on with the grids that it would have tried" {
@@ -113,10 +111,10 @@ test "refining pauses above its ceiling, and goes on with the grids that it woul
   expect refine(near_thirds, 1_000_000, 0.001, 1_000_000, ceiling: whole.bracket.low) == whole
 
   paused = refine(near_thirds, 1_000_000, 0.001, 1_000_000, ceiling: 0.001751621)
-  expect paused.step == 100_000 and paused.next_cells == 2000
+  expect paused.stage == :paused(next_cells: 2000)
+  expect Panjer.annual_totals.calls[2 * calls..].map(call => call.args.cells) == [1000, 1000]
 
-  earlier = Progress { bracket: paused.bracket, next_cells: 2000 }
-  expect refine(near_thirds, 1_000_000, 0.001, 1_000_000, earlier: earlier) == whole
+  expect refine(near_thirds, 1_000_000, 0.001, 1_000_000, earlier: paused) == whole
   sizes = Panjer.annual_totals.calls.map(call => call.args.cells)
   expect sizes[2 * calls..] == sizes[..calls]
 }
@@ -143,8 +141,7 @@ test "refining stops at the limit on cells, with the target undecided" {
   estimate = refine(near_thirds, 1_000_000, 0.005, 49_999)
   expect estimate == Estimate {
     bracket: Bracket { low: 0.001751622, high: 0.014387678 },
-    step: 5000,
-    is_finest: false,
+    stage: :finished(step: 5000, is_finest: false),
   }
 }
 
@@ -176,7 +173,7 @@ test "a finer grid's looser bound doesn't replace a coarser grid's" {
   losses = [Loss { amount: 10.05, rate: 0.5 }, Loss { amount: funds - 0.01, rate: 1e-6 }]
   expect bracket_on(losses, Grid(funds, 2)) == Bracket { low: 0.001752014, high: high_on_finer }
   expect refine(losses.reversed(), funds, bracket.low, 2000)
-    == Estimate { bracket, step: 2, is_finest: false }
+    == Estimate { bracket, stage: :finished(step: 2, is_finest: false) }
 }
 
 // A flood of which `count` come to about the funds, so that rounding can decide a year.
@@ -223,7 +220,7 @@ test "over several grids, the bracket holds the model's chance and is the tighte
   sizes = Panjer.annual_totals.calls[earlier_calls..].map(call => call.args.cells)
   steps = [100, 50, 20, 10, 5, 2, 1].filter(step => sizes.has(funds.ceil_div(step)))
   expect (steps.size >= 2) == (first.high - first.low > 0.000000001)
-  expect sizes.size == 2 * steps.size and steps.last() == estimate.step
+  expect sizes.size == 2 * steps.size and steps.last() == estimate.step()
   expect sizes.all(size => size <= max_cells)
 
   var low = 0.0, high = 1.0

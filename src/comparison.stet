@@ -1,10 +1,10 @@
 // Judges offers and stacks against the pool's target, and picks the cheapest that passes.
 import csv
 import ./amounts { Chance, Money, Rate }
-import ./bounds { Bracket, Progress, is_bound_for }
+import ./bounds { Bracket, Estimate, certain_ruin, is_bound_for }
 import ./contract { Contract, Offer, no_cover }
 import ./cover { Cover, recovered }
-import ./grid { CellCount, Cents, Funds, Outlook }
+import ./grid { CellCount, Funds, Outlook }
 import ./merging { Loss }
 import ./stacks { Stack, is_by_premium }
 
@@ -15,16 +15,9 @@ pub Flood is csv.Csv
 // members pay each flood's cost up to `deductible`.
 pub data Pool { catalog: List<Flood>, reserves: Money, target: Chance, deductible: Money = 0 }
 
-// `step` is none if the premium alone exhausts the reserves, so that no grid was needed.
-// `is_finest` says that no higher limit on cells would give a finer grid.
-// `next_cells` is only there for a stack whose refining was paused, since it gets no row.
-pub data Assessment {
-  cover: Cover,
-  bracket: Bracket,
-  step: Cents?,
-  is_finest: Bool,
-  next_cells: CellCount? = none,
-}
+pub data Assessment { cover: Cover, estimate: Estimate }
+
+pub fn Assessment.bracket(self) -> Bracket { @estimate.bracket }
 
 // The name of the row for the pool alone.
 pub const no_cover_name = "(no cover)"
@@ -41,16 +34,16 @@ pub data Comparison {
 
 // Whether only stacks are paused, and only those that would get no row on any finer grid.
 pub spec fn Comparison.is_conclusive(self, target: Chance) -> Bool {
-  @uncovered.next_cells is none
-    and @cheapest?.next_cells is none
-    and (every offer in @offers { offer.next_cells is none })
+  not @uncovered.estimate.is_paused()
+    and (if @cheapest is some(chosen) { not chosen.estimate.is_paused() })
+    and (every offer in @offers { not offer.estimate.is_paused() })
     and every stack in @stacks {
-      stack.next_cells is none
+      not stack.estimate.is_paused()
         or if @cheapest is some(chosen) {
-          stack.bracket.low > target
+          stack.bracket().low > target
             or (stack.cover.premium >= chosen.cover.premium and is_beaten(stack, [chosen]))
         } else {
-          stack.bracket.low > target and is_beaten(stack, @stacks)
+          stack.bracket().low > target and is_beaten(stack, @stacks)
         }
     }
 }
@@ -94,81 +87,67 @@ spec fn Pool.is_bracket_for(self, contracts: [Contract], bracket: Bracket) -> Bo
 // Whether `later` is for the same cover as `earlier`, and each of its bounds is as it was or comes
 // from a grid that gave a tighter one.
 spec fn Pool.narrows(self, later: Assessment, earlier: Assessment) -> Bool {
-  (low, high) = (later.bracket.low, later.bracket.high)
+  (low, high) = (later.bracket().low, later.bracket().high)
   later.cover == earlier.cover
-    and earlier.bracket.low <= low
-    and high <= earlier.bracket.high
-    and (low == earlier.bracket.low or @is_bound_under(later.cover.contracts, low, :optimistic))
-    and (high == earlier.bracket.high or @is_bound_under(later.cover.contracts, high, :pessimistic))
-    and (earlier.next_cells is not none or later == earlier)
-}
-
-fn Assessment.new(cover: Cover, estimate: bounds.Estimate) -> Assessment {
-  claim result.bracket == estimate.bracket and result.next_cells == estimate.next_cells
-
-  Assessment {
-    cover,
-    bracket: estimate.bracket,
-    step: estimate.step,
-    is_finest: estimate.is_finest,
-    next_cells: estimate.next_cells,
-  }
+    and earlier.bracket().low <= low
+    and high <= earlier.bracket().high
+    and (low == earlier.bracket().low or @is_bound_under(later.cover.contracts, low, :optimistic))
+    and (high == earlier.bracket().high
+      or @is_bound_under(later.cover.contracts, high, :pessimistic))
+    and (earlier.estimate.is_paused() or later == earlier)
 }
 
 fn Pool.assess(self, cover: Cover, max_cells: CellCount, ceiling: Chance = 1) -> Assessment {
   claim result.cover == cover
-  claim @is_bracket_for(cover.contracts, result.bracket)
-  claim if cover.premium >= @reserves { result.bracket.low == 1 }
-  claim every bounds.refine returned estimate { result == Assessment(cover, estimate) }
-  claim if result.next_cells is not none { result.bracket.low > ceiling }
+  claim @is_bracket_for(cover.contracts, result.bracket())
+  claim if cover.premium >= @reserves { result.bracket().low == 1 }
+  claim every bounds.refine returned estimate { result.estimate == estimate }
+  claim if result.estimate.is_paused() { result.bracket().low > ceiling }
 
-  funds = Funds.of(@reserves - cover.premium) else return Assessment {
-    cover,
-    bracket: Bracket { low: 1, high: 1 },
-    step: none,
-    is_finest: true,
-  }
-
-  Assessment(cover, bounds.refine(@retained_losses(cover), funds, @target, max_cells, ceiling))
+  funds = Funds.of(@reserves - cover.premium)
+    else return Assessment { cover, estimate: certain_ruin }
+  estimate = bounds.refine(@retained_losses(cover), funds, @target, max_cells, ceiling)
+  Assessment { cover, estimate }
 }
 
 // Goes on refining a paused assessment, unless it's above this ceiling too.
 fn Pool.resume(self, paused: Assessment, max_cells: CellCount, ceiling: Chance) -> Assessment {
   claim @narrows(result, paused)
-  claim every bounds.refine returned estimate { result == Assessment(paused.cover, estimate) }
-  claim if result.next_cells is not none { result.bracket.low > ceiling }
+  claim every bounds.refine returned estimate { result.estimate == estimate }
+  claim if result.estimate.is_paused() { result.bracket().low > ceiling }
 
-  next_cells = paused.next_cells else return paused
-  if paused.bracket.low > ceiling { return paused }
+  if not paused.estimate.is_paused() or paused.bracket().low > ceiling { return paused }
 
   funds = Funds.of(@reserves - paused.cover.premium) else panic("it has had a grid")
-  earlier = Progress { bracket: paused.bracket, next_cells }
   losses = @retained_losses(paused.cover)
-  Assessment(paused.cover, bounds.refine(losses, funds, @target, max_cells, ceiling, earlier))
+  estimate = bounds.refine(losses, funds, @target, max_cells, ceiling, paused.estimate)
+  Assessment { cover: paused.cover, estimate }
 }
 
 // Between equal premiums, it takes the lower pessimistic bound, and then the earlier one.
 fn cheapest_passing(assessed: [Assessment], target: Chance) -> Assessment? {
   assessed
-    .filter(each => each.bracket.verdict(target) is :passes)
-    .min_by(each => (each.cover.premium, each.bracket.high))
+    .filter(each => each.bracket().verdict(target) is :passes)
+    .min_by(each => (each.cover.premium, each.bracket().high))
 }
 
 // Whether one of these passes for less than `premium`.
 spec fn undercuts(assessed: [Assessment], premium: Money, target: Chance) -> Bool {
-  any each in assessed { each.bracket.high <= target and each.cover.premium < premium }
+  any each in assessed {
+    each.bracket().high <= target and each.cover.premium < premium
+  }
 }
 
 // Whether one of these has a pessimistic bound that no grid could bring the stack's down to.
 spec fn is_beaten(stack: Assessment, others: [Assessment]) -> Bool {
-  any other in others { other.bracket.high < stack.bracket.low }
+  any other in others { other.bracket().high < stack.bracket().low }
 }
 
 // Whether one of those also passes, at the same premium.
 spec fn loses_tie(stack: Assessment, others: [Assessment], target: Chance) -> Bool {
   any other in others {
-    other.bracket.high < stack.bracket.low
-      and other.bracket.high <= target
+    other.bracket().high < stack.bracket().low
+      and other.bracket().high <= target
       and other.cover.premium == stack.cover.premium
   }
 }
@@ -184,11 +163,11 @@ fn Pool.assess_stacks(
   proved require is_by_premium(stacks)
   claim result.size <= stacks.size and Pool.assess.calls.size == result.size
   claim every i, each in result { each.cover == stacks[i].cover }
-  claim every each in result { @is_bracket_for(each.cover.contracts, each.bracket) }
+  claim every each in result { @is_bracket_for(each.cover.contracts, each.bracket()) }
   claim before bounds.refine(_, _, target, limit) { target == @target and limit == max_cells }
   claim every each in result {
-    each.next_cells is none
-      or each.bracket.low > @target
+    not each.estimate.is_paused()
+      or each.bracket().low > @target
       or loses_tie(each, offers, @target)
       or loses_tie(each, result, @target)
   }
@@ -203,7 +182,7 @@ fn Pool.assess_stacks(
   var best = cheapest_passing(offers, @target)
   for stack in stacks {
     invariant if best is some(rival) {
-      rival.bracket.high <= @target and (offers.has(rival) or assessed.has(rival))
+      rival.bracket().high <= @target and (offers.has(rival) or assessed.has(rival))
     }
 
     invariant every premium: Money {
@@ -214,11 +193,11 @@ fn Pool.assess_stacks(
     var ceiling = @target
     if best is some(rival) {
       if rival.cover.premium < stack.cover.premium { break }
-      if rival.cover.premium == stack.cover.premium { ceiling = rival.bracket.high }
+      if rival.cover.premium == stack.cover.premium { ceiling = rival.bracket().high }
     }
 
     assessment = @assess(stack.cover, max_cells, ceiling)
-    if assessment.bracket.high <= ceiling { best = assessment }
+    if assessment.bracket().high <= ceiling { best = assessment }
     assessed.push(assessment)
   }
 
@@ -230,19 +209,19 @@ fn Pool.assess_stacks(
 fn Pool.refine_nearest(self, edit stacks: List<Assessment>, max_cells: CellCount) {
   claim stacks.size == (old stacks).size
   claim every i, stack in stacks { @narrows(stack, (old stacks)[i]) }
-  claim every stack in stacks { stack.next_cells is none or is_beaten(stack, stacks) }
+  claim every stack in stacks { not stack.estimate.is_paused() or is_beaten(stack, stacks) }
   claim before bounds.refine(_, _, target, limit) { target == @target and limit == max_cells }
 
-  order = List.filled_by(stacks.size, at => at).sorted_by(at => stacks[at].bracket.high)
+  order = List.filled_by(stacks.size, at => at).sorted_by(at => stacks[at].bracket().high)
   var lowest: Chance = 1
   for done, at in order {
-    invariant lowest == 1 or any stack in stacks { stack.bracket.high <= lowest }
+    invariant lowest == 1 or any stack in stacks { stack.bracket().high <= lowest }
     invariant every i in order[..done] {
-      stacks[i].next_cells is none or stacks[i].bracket.low > lowest
+      not stacks[i].estimate.is_paused() or stacks[i].bracket().low > lowest
     }
 
     stacks[at] = @resume(stacks[at], max_cells, lowest)
-    lowest = min(lowest, stacks[at].bracket.high)
+    lowest = min(lowest, stacks[at].bracket().high)
   }
 }
 
@@ -274,12 +253,12 @@ pub fn Pool.compare(
 
   // Each is judged on the bracket for its own contracts and premium, and so is the pool alone.
   claim every each in result.offers + result.stacks {
-    @is_bracket_for(each.cover.contracts, each.bracket)
+    @is_bracket_for(each.cover.contracts, each.bracket())
   }
 
   claim @is_bracket_for(
     [Contract { premium: 0, retention: 0, limit: 0, share: 0 }],
-    result.uncovered.bracket,
+    result.uncovered.bracket(),
   )
 
   // Each is refined for the pool's own target, and as far as the limit that was given, unless
@@ -289,12 +268,12 @@ pub fn Pool.compare(
 
   // The choice is one of them, and its pessimistic bound meets the target.
   claim if result.cheapest is some(chosen) {
-    (result.offers + result.stacks).has(chosen) and chosen.bracket.high <= @target
+    (result.offers + result.stacks).has(chosen) and chosen.bracket().high <= @target
   }
 
   // If any offer's or stack's does, there's a choice, and it costs no more.
   claim every other in result.offers + result.stacks {
-    if other.bracket.high <= @target {
+    if other.bracket().high <= @target {
       result.cheapest is some(chosen) and chosen.cover.premium <= other.cover.premium
     }
   }
@@ -302,7 +281,9 @@ pub fn Pool.compare(
   // No offer or stack at the same price has a lower pessimistic bound.
   claim if result.cheapest is some(chosen) {
     every other in result.offers + result.stacks {
-      if other.cover.premium == chosen.cover.premium { chosen.bracket.high <= other.bracket.high }
+      if other.cover.premium == chosen.cover.premium {
+        chosen.bracket().high <= other.bracket().high
+      }
     }
   }
 
@@ -315,8 +296,8 @@ pub fn Pool.compare(
 
   var stacked = @assess_stacks(stacks, assessed, max_cells)
   cheapest = cheapest_passing(assessed + stacked, @target)
-  prove every each in assessed { @is_bracket_for(each.cover.contracts, each.bracket) }
+  prove every each in assessed { @is_bracket_for(each.cover.contracts, each.bracket()) }
   if cheapest is none { @refine_nearest(edit stacked, max_cells) }
-  prove every each in stacked { @is_bracket_for(each.cover.contracts, each.bracket) }
+  prove every each in stacked { @is_bracket_for(each.cover.contracts, each.bracket()) }
   Comparison { uncovered, offers: assessed, stacks: stacked, stack_count: stacks.size, cheapest }
 }

@@ -36,14 +36,15 @@ test "the premium comes out of the reserves, and reaching zero exhausts them" {
 
 test "a premium that takes all the reserves is certain ruin, however good the cover" {
   assessment = pool.assess(Cover(offer("total", each(1000, 5000), 0)), 1000)
-  expect assessment.bracket == Bracket { low: 1, high: 1 } and assessment.step is none
+  expect assessment.bracket() == Bracket { low: 1, high: 1 }
+    and assessment.estimate.stage is :gridless
 }
 
 test "an offer that the grid can't decide isn't chosen" {
   uneven = Pool { ..pool, catalog: pool.catalog + [Flood { rate: 1e-9, cost: 0.01 }] }
   offers = [offer("close", 20, 979.5)]
   coarse = uneven.compare(offers, 100)
-  expect coarse.offers[0].bracket.verdict(pool.target) == :undecided and coarse.cheapest is none
+  expect coarse.offers[0].bracket().verdict(pool.target) == :undecided and coarse.cheapest is none
   expect uneven.compare(offers, 10_000).cheapest is not none
 }
 
@@ -98,8 +99,8 @@ test "every offer's bracket holds the model's chance, and the choice is really s
   comparison = small.compare(offers, Int(max_cells) + 1)
   for i, assessment in comparison.offers {
     exact = model_chance(floods, small.reserves.units, terms[i])
-    expect F64(assessment.bracket.low) <= exact + model_error
-    expect exact - model_error <= F64(assessment.bracket.high)
+    expect F64(assessment.bracket().low) <= exact + model_error
+    expect exact - model_error <= F64(assessment.bracket().high)
     if comparison.cheapest == assessment { expect exact - model_error <= F64(small.target) }
   }
 }
@@ -143,14 +144,14 @@ test "an offer that takes several grids holds the model's chance, and passes onl
   // The target is as near the true chance as it can be while the first grid leaves it undecided.
   var large = Pool { catalog: catalog_of(floods), reserves: Money.units(reserves), target: 0 }
   first = large.compare(offers, 1000).offers[0]
-  (low, high) = (first.bracket.low.units, first.bracket.high.units)
+  (low, high) = (first.bracket().low.units, first.bracket().high.units)
   large.target = Chance.units((exact * 1e9 + each(0.0, 2.0)).to_int_clamped(low, high - 1))
 
   comparison = large.compare(offers, max_cells)
   refined = comparison.offers[0]
-  expect (refined.step != first.step) == (high - low > 1)
-  expect F64(refined.bracket.low) <= exact + model_error
-  expect exact - model_error <= F64(refined.bracket.high)
+  expect (refined.estimate.step() != first.estimate.step()) == (high - low > 1)
+  expect F64(refined.bracket().low) <= exact + model_error
+  expect exact - model_error <= F64(refined.bracket().high)
   if comparison.cheapest is not none { expect exact - model_error <= F64(large.target) }
 }
 
@@ -198,7 +199,7 @@ test "a stack that costs more than something that passes isn't bracketed" {
 test "a pool that passes with no cover still has its stacks bracketed" {
   marginal = Pool { ..pool, catalog: [Flood { rate: 0.01, cost: 999 }] }
   comparison = marginal.compare_stacked([layer("a", 5, 0, 1), layer("b", 5, 1, 1)], 2)
-  expect comparison.uncovered.bracket.high <= marginal.target and comparison.cheapest is none
+  expect comparison.uncovered.bracket().high <= marginal.target and comparison.cheapest is none
   expect comparison.stacks.size == 1
 }
 
@@ -218,8 +219,8 @@ fn Pool.assess_as_one(self, quotes: [Quote], max_cells: CellCount) -> Assessment
   assessment = net.compare([layer("", Money.units(premium), 0, 0)], max_cells).offers[0]
   losses: List<(Int, F64)> = net.catalog.map(flood => (flood.cost.units, flood.rate))
   exact = ruin_chance(losses, @reserves.units - premium)
-  expect F64(assessment.bracket.low) <= exact + model_error
-  expect exact - model_error <= F64(assessment.bracket.high)
+  expect F64(assessment.bracket().low) <= exact + model_error
+  expect exact - model_error <= F64(assessment.bracket().high)
   assessment
 }
 
@@ -249,17 +250,17 @@ test "a stack is judged as one offer would be, and the choice is the best of all
 
   // The target is one that some offer or stack only just meets, or only just doesn't.
   if not sets.is_empty() {
-    near = small.assess_as_one(sets[Int(pick) % sets.size].map(at => quotes[at]), cells).bracket
+    near = small.assess_as_one(sets[Int(pick) % sets.size].map(at => quotes[at]), cells).bracket()
     small.target = each(near.low, near.high)
   }
 
   expected = sets.map(set => small.assess_as_one(set.map(at => quotes[at]), cells))
   var best: Int? = none
   for i, next in expected {
-    if next.bracket.high > small.target { continue }
+    if next.bracket().high > small.target { continue }
     if best is some(at)
-        and (expected[at].cover.premium, expected[at].bracket.high)
-          <= (next.cover.premium, next.bracket.high) {
+        and (expected[at].cover.premium, expected[at].bracket().high)
+          <= (next.cover.premium, next.bracket().high) {
       continue
     }
 
@@ -271,7 +272,7 @@ test "a stack is judged as one offer would be, and the choice is the best of all
   expect comparison.cheapest?.cover.name == best.map(at => name_of(sets[at]))
 
   alone = small.assess_as_one([], cells)
-  expect comparison.uncovered == Assessment { ..alone, cover: comparison.uncovered.cover }
+  expect comparison.uncovered.estimate == alone.estimate
 
   dearest = best.map(at => expected[at].cover.premium) else small.reserves
   expect comparison.stack_count == sets.size - quotes.size
@@ -279,14 +280,14 @@ test "a stack is judged as one offer would be, and the choice is the best of all
     == expected[quotes.size..].count(stack => stack.cover.premium <= dearest)
   for i, found in comparison.offers + comparison.stacks {
     expect found.cover.name == name_of(sets[i]) and found.cover.premium == expected[i].cover.premium
-    expect found == Assessment { ..expected[i], cover: found.cover }
+    expect found.estimate == expected[i].estimate
   }
 }
 
 // Returns how a cover stands after each grid, if it's refined as far as an offer would be.
 fn Pool.stages(self, cover: Cover) -> List<Assessment> {
   var stages = [1000, 2000, 4000, 8000].map(cells => @assess(cover, cells))
-  stages.dedup_by(stage => stage.step)
+  stages.dedup_by(stage => stage.estimate.step())
   stages
 }
 
@@ -315,7 +316,7 @@ test "no grid goes on a stack that's sure to get no row, and the report is as if
   stacks = find_stacks(offers, bare.reserves, 3)
 
   // Nothing meets the first target, and everything the last. Some stack is close to the others.
-  near = bare.assess(stacks[Int(pick) % stacks.size].cover, 8000).bracket
+  near = bare.assess(stacks[Int(pick) % stacks.size].cover, 8000).bracket()
   aimed = Pool { ..bare, target: each(0, near.low, near.high, 0.999) }
 
   alone = aimed.stages(Cover(Offer { name: no_cover_name, contract: no_cover }))
@@ -332,13 +333,13 @@ test "no grid goes on a stack that's sure to get no row, and the report is as if
     // To get a row, it has to meet the target and beat any that came before it at its price. If
     // nothing passes, it has to come nearer than the first grid showed another stack to be.
     bars = if cheapest is none {
-      staged[offers.size..].map(stages => stages[0].bracket.high)
+      staged[offers.size..].map(stages => stages[0].bracket().high)
     } else {
-      full[..at].filter(each => each.cover.premium == premium).map(each => each.bracket.high)
+      full[..at].filter(each => each.cover.premium == premium).map(each => each.bracket().high)
         + [aimed.target]
     }
 
-    hopeless = staged[at].find_where(stage => bars.any(bar => bar < stage.bracket.low))
+    hopeless = staged[at].find_where(stage => bars.any(bar => bar < stage.bracket().low))
     grids += hopeless.map(stage => stage + 1) else staged[at].size
   }
 
@@ -363,12 +364,12 @@ test "a deductible can let a cheaper offer pass, or the pool alone" {
     each((0, "fair", false), (0.01, "fair", true), (5, "fair", true), (5.01, "thin", true))
   comparison = Pool { ..pool, deductible }.compare(offers, 1000)
   expect comparison.cheapest?.cover.name == chosen
-  expect (comparison.uncovered.bracket.high <= pool.target) == is_safe_alone
+  expect (comparison.uncovered.bracket().high <= pool.target) == is_safe_alone
 }
 
 test "an offer doesn't pass by paying for what the members already pay" {
   // Counting both the deductible and the whole layer would leave the pool 900, and not 1,200.
   comparison = Pool { ..exposed, deductible: 400 }.compare([layer("low", 10, 100, 400)], 1000)
-  expect comparison.offers[0].bracket == Bracket { low: 0.009950166, high: 0.009950167 }
+  expect comparison.offers[0].bracket() == Bracket { low: 0.009950166, high: 0.009950167 }
   expect comparison.cheapest is none
 }

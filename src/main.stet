@@ -95,7 +95,7 @@ fn run(options: Options) -> Exit {
       and judged.deductible == options.deductible.amount
       and judged.target == options.target
       and result.code
-        == if (found.offers + found.stacks).any(each => each.bracket.high <= options.target) {
+        == if (found.offers + found.stacks).any(each => each.bracket().high <= options.target) {
           0
         } else {
           1

@@ -15,20 +15,20 @@ fn money_text(amount: Money) -> Text { amount.text().with_commas() }
 
 fn row(assessment: Assessment, target: Chance) -> List<Text> {
   // A row never shows the wider bounds of a stack whose refining was paused.
-  proved require assessment.next_cells is none
+  proved require not assessment.estimate.is_paused()
   claim result.first() == assessment.cover.name
 
   // A row says "passes" exactly when the pessimistic bound that it shows meets the target.
-  claim result.size == 6 and result[3] == assessment.bracket.high.text()
-  claim (result.last() == "passes") == (assessment.bracket.high <= target)
+  claim result.size == 6 and result[3] == assessment.bracket().high.text()
+  claim (result.last() == "passes") == (assessment.bracket().high <= target)
 
   [
     assessment.cover.name,
     money_text(assessment.cover.premium),
-    assessment.bracket.low.text(),
-    assessment.bracket.high.text(),
-    if assessment.step is some(step) { money_text(Money.units(step)) } else { "-" },
-    verdict_word(assessment.bracket.verdict(target)),
+    assessment.bracket().low.text(),
+    assessment.bracket().high.text(),
+    if assessment.estimate.step() is some(step) { money_text(Money.units(step)) } else { "-" },
+    verdict_word(assessment.bracket().verdict(target)),
   ]
 }
 
@@ -40,7 +40,7 @@ fn quoted_name(assessment: Assessment) -> Text {
 // Whether deciding this offer could change which one is cheapest.
 fn could_be_cheapest(assessment: Assessment, cheapest: Assessment?, target: Chance) -> Bool {
   // A risk is always above its optimistic bound, so it can't meet a target that equals that bound.
-  if not (assessment.bracket.low < target < assessment.bracket.high) { return false }
+  if not (assessment.bracket().low < target < assessment.bracket().high) { return false }
   chosen = cheapest else return true
   assessment.cover.premium < chosen.cover.premium
 }
@@ -48,11 +48,13 @@ fn could_be_cheapest(assessment: Assessment, cheapest: Assessment?, target: Chan
 // Returns the stacks that get a row, in stack order.
 fn shown_stacks(comparison: Comparison, target: Chance) -> List<Assessment> {
   proved require comparison.is_conclusive(target)
-  claim every shown in result { comparison.stacks.has(shown) and shown.next_cells is none }
+  claim every shown in result {
+    comparison.stacks.has(shown) and not shown.estimate.is_paused()
+  }
 
   // A stack that's chosen has a row, and so does one that might yet pass for less.
   claim every stack in comparison.stacks {
-    is_open = stack.bracket.low < target < stack.bracket.high
+    is_open = stack.bracket().low < target < stack.bracket().high
     is_wanted = if comparison.cheapest is some(chosen) {
       stack == chosen or (is_open and stack.cover.premium < chosen.cover.premium)
     } else {
@@ -65,11 +67,11 @@ fn shown_stacks(comparison: Comparison, target: Chance) -> List<Assessment> {
   // If nothing passes, so does a stack that no other beats.
   claim if comparison.cheapest is none and not comparison.stacks.is_empty() {
     any shown in result {
-      every other in comparison.stacks { shown.bracket.high <= other.bracket.high }
+      every other in comparison.stacks { shown.bracket().high <= other.bracket().high }
     }
   }
 
-  best = comparison.cheapest else comparison.stacks.min_by(stack => stack.bracket.high)
+  best = comparison.cheapest else comparison.stacks.min_by(stack => stack.bracket().high)
   comparison.stacks.filter(stack => {
     best == stack or could_be_cheapest(stack, comparison.cheapest, target)
   })
@@ -88,7 +90,7 @@ fn conclusion(comparison: Comparison, target: Chance) -> Text {
 
   // The next calls the pool safe alone exactly when its own pessimistic bound meets the target.
   claim result.starts_with(first_line + "The pool meets its target with no cover.\n")
-    == (comparison.uncovered.bracket.high <= target)
+    == (comparison.uncovered.bracket().high <= target)
 
   var text = ""
   if comparison.cheapest is some(chosen) {
@@ -98,7 +100,7 @@ fn conclusion(comparison: Comparison, target: Chance) -> Text {
     text.add("No offer passes.\n")
   }
 
-  if comparison.uncovered.bracket.verdict(target) is :passes {
+  if comparison.uncovered.bracket().verdict(target) is :passes {
     text.add("The pool meets its target with no cover.\n")
   }
 
@@ -112,7 +114,7 @@ fn conclusion(comparison: Comparison, target: Chance) -> Text {
     if could_be_cheapest(offer, comparison.cheapest, target) {
       text.add("{quoted_name(offer)} is undecided, and could be the cheapest. ")
       text.add(
-        if offer.is_finest {
+        if offer.estimate.stage is :finished(_, true) {
           "No --max-cells can decide it.\n"
         } else {
           "A higher --max-cells may decide it.\n"

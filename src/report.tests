@@ -1,11 +1,12 @@
-import ./bounds { Bracket }
+import ./bounds { Bracket, Estimate, certain_ruin }
 import ./comparison { Flood }
 import ./contract { Contract, Offer, no_cover }
 import ./cover { Cover }
 
 fn assessed(take name: Text, premium: Money, low: Chance, high: Chance) -> Assessment {
   cover = Cover(Offer { name, contract: Contract { ..no_cover, premium } })
-  Assessment { cover, bracket: Bracket { low, high }, step: 250_000, is_finest: false }
+  stage: bounds.Stage = :finished(step: 250_000, is_finest: false)
+  Assessment { cover, estimate: Estimate { bracket: Bracket { low, high }, stage } }
 }
 
 const bare = assessed("(no cover)", 0, 0.02, 0.03)
@@ -14,7 +15,7 @@ const close = assessed("Close", 900, 0.004999999, 0.005000001)
 
 test "the report has a row for each offer, and names the choice" {
   pool = Pool { catalog: [Flood { rate: 0.1, cost: 1 }], reserves: 1_000_000, target: 0.005 }
-  ruinous = Assessment { ..assessed("Ruinous", 1_000_000, 1, 1), step: none }
+  ruinous = Assessment { ..assessed("Ruinous", 1_000_000, 1, 1), estimate: certain_ruin }
   comparison = Comparison { uncovered: bare, offers: [close, safe, ruinous], cheapest: safe }
   expect render(pool, comparison) == """
     Catalog:  1 flood
@@ -93,7 +94,7 @@ test "the closing lines only call safe what the table says passes" (bids: Bids) 
   })
 
   // Which passing offer is cheapest is the comparison's business, so this tries each of them.
-  passing = offers.filter(offer => offer.bracket.high <= 0.005)
+  passing = offers.filter(offer => offer.bracket().high <= 0.005)
   cheapest = if passing.is_empty() { none } else { passing.get(each(0..passing.size)) }
   pool = Pool { catalog: [], reserves: 5000, target: 0.005 }
   lines = render(pool, Comparison { uncovered, offers, cheapest }).lines()
@@ -206,10 +207,11 @@ test "the report only holds out hope of an offer that could still pass, or still
   finest = pool.compare(offers, 10_000_000).offers[0]
 
   text = render(pool, comparison)
-  could_pass = found.bracket.low < pool.target < found.bracket.high
+  could_pass = found.bracket().low < pool.target < found.bracket().high
   expect text.contains("could be the cheapest") == could_pass
-  expect text.contains("A higher --max-cells") == (could_pass and finest.step != found.step)
-  if comparison.cheapest is none and finest.bracket.high <= pool.target {
+  expect text.contains("A higher --max-cells")
+    == (could_pass and finest.estimate.step() != found.estimate.step())
+  if comparison.cheapest is none and finest.bracket().high <= pool.target {
     expect text.contains("A higher --max-cells")
   }
 }
