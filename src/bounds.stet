@@ -16,6 +16,20 @@ pub fn Bracket.verdict(self, target: Chance) -> Verdict {
   if @high <= target { :passes } else if @low > target { :misses } else { :undecided }
 }
 
+pub spec fn Bracket.is_within(self, outer: Bracket) -> Bool {
+  outer.low <= @low and @high <= outer.high
+}
+
+// Whether the bounds are as close as nine places allow for a risk.
+spec fn Bracket.is_closest(self) -> Bool { @high.units - @low.units <= 1 }
+
+// Whether the chance is sure to be above the ceiling, if there is one.
+pub fn Bracket.is_above(self, ceiling: Chance?) -> Bool {
+  claim result == (ceiling is some(highest) and @low > highest)
+
+  @low > (ceiling else return false)
+}
+
 const mass_per_chance_unit = 1_000_000_000
 
 // The grid holds the years that the pool survives, so a pessimist understates their probability.
@@ -123,6 +137,28 @@ fn grid_within(cells: CellCount, exact: Grid) -> Grid {
 
 const first_cells = 1000
 
+// Doubles the limit on cells until it allows a finer grid. Returns none if `max_cells` allows none,
+// or if this grid is already the exact one.
+fn next_limit(cells: CellCount, max_cells: CellCount, exact: Grid) -> CellCount? {
+  proved require cells <= max_cells
+  claim if result is some(limit) {
+    cells < limit <= max_cells
+  } else {
+    grid_within(cells, exact).step == grid_within(max_cells, exact).step
+  }
+
+  step = grid_within(cells, exact).step
+  var limit = cells
+  while limit < max_cells and limit < exact.cells {
+    invariant cells <= limit <= max_cells and grid_within(limit, exact).step == step
+
+    limit = min(limit * 2, max_cells)
+    if grid_within(limit, exact).step != step { return limit }
+  }
+
+  none
+}
+
 // Where the refining of a bracket stands.
 pub type Stage =
   // The pool has no funds, so there's nothing to put a grid on.
@@ -154,86 +190,80 @@ pub spec fn is_bound_for(chance: Chance, losses: [Loss], cents: Int, outlook: Ou
 }
 
 // Tries finer and finer grids, until the bracket is settled or no finer grid is allowed or could
-// help. It pauses sooner if the chance turns out to be above `ceiling`. Given that estimate as
-// `earlier`, it goes on with the very grids that it would have tried.
+// help. It pauses sooner if there's a `ceiling`, and the chance turns out to be above it. Given a
+// paused estimate as `earlier`, it goes on with the very grids that it would have tried.
 pub fn refine(
   take losses: List<Loss>,
   funds: Funds,
   target: Chance,
   max_cells: CellCount,
-  ceiling: Chance = 1,
+  ceiling: Chance? = none,
   earlier: Estimate? = none,
 ) -> Estimate {
   proved require if earlier is some(had) { had.is_paused() }
-  claim result.stage is not :gridless
 
-  // Each end of the bracket comes from a grid, and no grid that was tried gave a tighter one.
+  // The bounds: each comes from a grid, and no grid that was tried gave a tighter one.
   claim is_bound_for(result.bracket.low, old losses, funds.units, :optimistic)
     or earlier?.bracket.low == result.bracket.low
   claim is_bound_for(result.bracket.high, old losses, funds.units, :pessimistic)
     or earlier?.bracket.high == result.bracket.high
-  claim if earlier is some(had) {
-    had.bracket.low <= result.bracket.low and result.bracket.high <= had.bracket.high
+  claim if earlier is some(had) { result.bracket.is_within(had.bracket) }
+  claim every bracket_on returned tried { result.bracket.is_within(tried) }
+
+  // Pausing: it only pauses above the ceiling, with bounds that could still be closer, and it never
+  // tries another grid from above the ceiling.
+  claim if result.is_paused() {
+    result.bracket.is_above(ceiling) and not result.bracket.is_closest()
   }
 
-  claim every bracket_on returned tried {
-    tried.low <= result.bracket.low and result.bracket.high <= tried.high
-  }
-
-  // It only pauses above the ceiling, and never tries another grid from there.
-  claim if result.is_paused() { result.bracket.low > ceiling }
   claim before bracket_on(_, _) {
-    every bracket_on returned tried { tried.low <= ceiling }
+    every bracket_on returned tried { not tried.is_above(ceiling) }
   }
 
-  // Otherwise it only leaves the target undecided if no finer grid is allowed or could help.
-  claim if result.stage is :finished(step, _)
-      and result.bracket.low <= target < result.bracket.high {
-    step == Grid.with_round_step(funds, max_cells).step
-      or rounds_nothing(step, old losses, funds)
-      or result.bracket.high.units - result.bracket.low.units == 1
+  // Stopping: it only finishes with the target undecided if no finer grid is allowed or could help.
+  // It never tries a grid that's too large, or one after bounds that were as close as they can be.
+  claim if not result.is_paused() {
+    result.stage is :finished(step, _)
+      and if result.bracket.low <= target < result.bracket.high {
+        step == Grid.with_round_step(funds, max_cells).step
+          or rounds_nothing(step, old losses, funds)
+          or result.bracket.is_closest()
+      }
   }
 
-  // It never spends time on another grid after one whose bounds were as close as they can be.
-  claim before bracket_on(_, _) {
-    every bracket_on returned tried { tried.high.units - tried.low.units > 1 }
-  }
-
-  claim if result.is_paused() { result.bracket.high - result.bracket.low > 0.000000001 }
   claim before Panjer.annual_totals(_, size, _) { size <= max_cells }
+  claim before bracket_on(_, _) {
+    every bracket_on returned tried { not tried.is_closest() }
+  }
 
   losses.sort_by_int(loss => loss.amount.units)
   exact = exact_grid(losses, funds)
 
   var bracket = earlier?.bracket else Bracket { low: 0, high: 1 }
   start = if earlier?.stage is some(:paused(next_cells)) { next_cells } else { first_cells }
-  var cells = min(start, max_cells), last_step = 0
+  var cells = min(start, max_cells)
   loop {
     // The first grid's bounds replace both ends of the widest bracket.
     invariant is_bound_for(bracket.low, old losses, funds.units, :optimistic)
       or earlier?.bracket.low == bracket.low
-      or (last_step == 0 and bracket.low == 0)
+      or bracket.low == 0
     invariant is_bound_for(bracket.high, old losses, funds.units, :pessimistic)
       or earlier?.bracket.high == bracket.high
-      or (last_step == 0 and bracket.high == 1)
+      or bracket.high == 1
 
+    // Every grid's bounds are true, and a finer grid's aren't always the tighter ones.
     grid = grid_within(cells, exact)
-    if grid.step != last_step {
-      if last_step != 0 and bracket.low > ceiling {
-        return Estimate { bracket, stage: :paused(cells) }
-      }
+    tried = bracket_on(losses, grid)
+    bracket = Bracket { low: max(bracket.low, tried.low), high: min(bracket.high, tried.high) }
 
-      // Every grid's bounds are true, and a finer grid's aren't always the tighter ones.
-      next = bracket_on(losses, grid)
-      bracket = Bracket { low: max(bracket.low, next.low), high: min(bracket.high, next.high) }
-      last_step = grid.step
-    }
-
-    if bracket.is_settled(target) or exact.cells <= cells or cells == max_cells {
+    next = if bracket.is_settled(target) { none } else { next_limit(cells, max_cells, exact) }
+    cells = next else {
       is_finest = grid.step == grid_within(most_cells, exact).step
       return Estimate { bracket, stage: :finished(grid.step, is_finest) }
     }
 
-    cells = min(cells * 2, max_cells)
+    // It only pauses once it knows that there's another grid to try. Any sooner, and resuming could
+    // spend time on a grid that it had already tried, or try one that it never would have.
+    if bracket.is_above(ceiling) { return Estimate { bracket, stage: :paused(cells) } }
   }
 }

@@ -89,20 +89,19 @@ spec fn Pool.is_bracket_for(self, contracts: [Contract], bracket: Bracket) -> Bo
 spec fn Pool.narrows(self, later: Assessment, earlier: Assessment) -> Bool {
   (low, high) = (later.bracket().low, later.bracket().high)
   later.cover == earlier.cover
-    and earlier.bracket().low <= low
-    and high <= earlier.bracket().high
+    and later.bracket().is_within(earlier.bracket())
     and (low == earlier.bracket().low or @is_bound_under(later.cover.contracts, low, :optimistic))
     and (high == earlier.bracket().high
       or @is_bound_under(later.cover.contracts, high, :pessimistic))
     and (earlier.estimate.is_paused() or later == earlier)
 }
 
-fn Pool.assess(self, cover: Cover, max_cells: CellCount, ceiling: Chance = 1) -> Assessment {
+fn Pool.assess(self, cover: Cover, max_cells: CellCount, ceiling: Chance? = none) -> Assessment {
   claim result.cover == cover
   claim @is_bracket_for(cover.contracts, result.bracket())
   claim if cover.premium >= @reserves { result.bracket().low == 1 }
   claim every bounds.refine returned estimate { result.estimate == estimate }
-  claim if result.estimate.is_paused() { result.bracket().low > ceiling }
+  claim if result.estimate.is_paused() { result.bracket().is_above(ceiling) }
 
   funds = Funds.of(@reserves - cover.premium)
     else return Assessment { cover, estimate: certain_ruin }
@@ -213,9 +212,9 @@ fn Pool.refine_nearest(self, edit stacks: List<Assessment>, max_cells: CellCount
   claim before bounds.refine(_, _, target, limit) { target == @target and limit == max_cells }
 
   order = List.filled_by(stacks.size, at => at).sorted_by(at => stacks[at].bracket().high)
-  var lowest: Chance = 1
+  var lowest = stacks.map(stack => stack.bracket().high).min() else return
   for done, at in order {
-    invariant lowest == 1 or any stack in stacks { stack.bracket().high <= lowest }
+    invariant any stack in stacks { stack.bracket().high <= lowest }
     invariant every i in order[..done] {
       not stacks[i].estimate.is_paused() or stacks[i].bracket().low > lowest
     }
