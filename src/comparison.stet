@@ -1,23 +1,12 @@
 // Judges offers and stacks against the pool's target, and picks the cheapest that passes.
-import csv
-import ./amounts { Chance, Money, Rate }
-import ./bounds { Bracket, Estimate, certain_ruin, is_bound_for }
+import ./amounts { Chance, Money }
+import ./assessment { Assessment, assess, is_bracket_for, narrows, resume }
+import ./bounds
 import ./contract { Contract, Offer, no_cover }
-import ./cover { Cover, recovered }
-import ./grid { CellCount, Funds, Outlook }
-import ./merging { Loss }
+import ./cover { Cover }
+import ./grid { CellCount }
+import ./pool { Pool }
 import ./stacks { Stack, is_by_premium }
-
-pub data Flood { rate: Rate, cost: Money }
-pub Flood is csv.Csv
-
-// `target` is the highest yearly chance of exhausting its reserves that the pool accepts. Its
-// members pay each flood's cost up to `deductible`.
-pub data Pool { catalog: List<Flood>, reserves: Money, target: Chance, deductible: Money = 0 }
-
-pub data Assessment { cover: Cover, estimate: Estimate }
-
-pub fn Assessment.bracket(self) -> Bracket { @estimate.bracket }
 
 // The name of the row for the pool alone.
 pub const no_cover_name = "(no cover)"
@@ -46,81 +35,6 @@ pub spec fn Comparison.is_conclusive(self, target: Chance) -> Bool {
           stack.bracket().low > target and is_beaten(stack, @stacks)
         }
     }
-}
-
-// Whether `losses` has the pool's part of every flood in the catalog, each at its own rate.
-spec fn Pool.retains(self, losses: [Loss], contracts: [Contract]) -> Bool {
-  losses.size == @catalog.size and every i, flood in @catalog {
-    identical(losses[i].rate, flood.rate)
-      and losses[i].amount.units + recovered(contracts, flood.cost, @deductible)
-        == max(flood.cost.units - @deductible.units, 0)
-  }
-}
-
-fn Pool.retained_losses(self, cover: Cover) -> List<Loss> {
-  claim @retains(result, cover.contracts)
-
-  @catalog.map(flood => Loss {
-    amount: cover.split(flood.cost, @deductible).retained,
-    rate: flood.rate,
-  })
-}
-
-// Whether `chance` is a bound for what the pool retains under these contracts, on a grid made for
-// the reserves less their premiums. If that leaves nothing, ruin is certain.
-spec fn Pool.is_bound_under(self, contracts: [Contract], chance: Chance, outlook: Outlook) -> Bool {
-  cents = @reserves.units - contracts.sum(each => each.premium.units)
-  if cents <= 0 {
-    chance == 1
-  } else {
-    any Pool.retained_losses returned losses {
-      @retains(losses, contracts) and is_bound_for(chance, losses, cents, outlook)
-    }
-  }
-}
-
-spec fn Pool.is_bracket_for(self, contracts: [Contract], bracket: Bracket) -> Bool {
-  @is_bound_under(contracts, bracket.low, :optimistic)
-    and @is_bound_under(contracts, bracket.high, :pessimistic)
-}
-
-// Whether `later` is for the same cover as `earlier`, and each of its bounds is as it was or comes
-// from a grid that gave a tighter one.
-spec fn Pool.narrows(self, later: Assessment, earlier: Assessment) -> Bool {
-  (low, high) = (later.bracket().low, later.bracket().high)
-  later.cover == earlier.cover
-    and later.bracket().is_within(earlier.bracket())
-    and (low == earlier.bracket().low or @is_bound_under(later.cover.contracts, low, :optimistic))
-    and (high == earlier.bracket().high
-      or @is_bound_under(later.cover.contracts, high, :pessimistic))
-    and (earlier.estimate.is_paused() or later == earlier)
-}
-
-fn Pool.assess(self, cover: Cover, max_cells: CellCount, ceiling: Chance? = none) -> Assessment {
-  claim result.cover == cover
-  claim @is_bracket_for(cover.contracts, result.bracket())
-  claim if cover.premium >= @reserves { result.bracket().low == 1 }
-  claim every bounds.refine returned estimate { result.estimate == estimate }
-  claim if result.estimate.is_paused() { result.bracket().is_above(ceiling) }
-
-  funds = Funds.of(@reserves - cover.premium)
-    else return Assessment { cover, estimate: certain_ruin }
-  estimate = bounds.refine(@retained_losses(cover), funds, @target, max_cells, ceiling)
-  Assessment { cover, estimate }
-}
-
-// Goes on refining a paused assessment, unless it's above this ceiling too.
-fn Pool.resume(self, paused: Assessment, max_cells: CellCount, ceiling: Chance) -> Assessment {
-  claim @narrows(result, paused)
-  claim every bounds.refine returned estimate { result.estimate == estimate }
-  claim if result.estimate.is_paused() { result.bracket().low > ceiling }
-
-  if not paused.estimate.is_paused() or paused.bracket().low > ceiling { return paused }
-
-  funds = Funds.of(@reserves - paused.cover.premium) else panic("it has had a grid")
-  losses = @retained_losses(paused.cover)
-  estimate = bounds.refine(losses, funds, @target, max_cells, ceiling, paused.estimate)
-  Assessment { cover: paused.cover, estimate }
 }
 
 // Between equal premiums, it takes the lower pessimistic bound, and then the earlier one.
@@ -153,49 +67,49 @@ spec fn loses_tie(stack: Assessment, others: [Assessment], target: Chance) -> Bo
 
 // Assesses the stacks in order, until one costs more than an offer or a stack that passes. Each is
 // paused as soon as it fails, or is riskier than something that passes at the same premium.
-fn Pool.assess_stacks(
-  self,
+fn assess_stacks(
+  pool: Pool,
   stacks: [Stack],
   offers: [Assessment],
   max_cells: CellCount,
 ) -> List<Assessment> {
   proved require is_by_premium(stacks)
-  claim result.size <= stacks.size and Pool.assess.calls.size == result.size
+  claim result.size <= stacks.size and assess.calls.size == result.size
   claim every i, each in result { each.cover == stacks[i].cover }
-  claim every each in result { @is_bracket_for(each.cover.contracts, each.bracket()) }
-  claim before bounds.refine(_, _, target, limit) { target == @target and limit == max_cells }
+  claim every each in result { is_bracket_for(pool, each.cover.contracts, each.bracket()) }
+  claim before bounds.refine(_, _, target, limit) { target == pool.target and limit == max_cells }
   claim every each in result {
     not each.estimate.is_paused()
-      or each.bracket().low > @target
-      or loses_tie(each, offers, @target)
-      or loses_tie(each, result, @target)
+      or each.bracket().low > pool.target
+      or loses_tie(each, offers, pool.target)
+      or loses_tie(each, result, pool.target)
   }
 
   claim every i, stack in stacks {
     (i >= result.size)
-      == (undercuts(offers, stack.cover.premium, @target)
-        or undercuts(result, stack.cover.premium, @target))
+      == (undercuts(offers, stack.cover.premium, pool.target)
+        or undercuts(result, stack.cover.premium, pool.target))
   }
 
   var assessed = List<Assessment>()
-  var best = cheapest_passing(offers, @target)
+  var best = cheapest_passing(offers, pool.target)
   for stack in stacks {
     invariant if best is some(rival) {
-      rival.bracket().high <= @target and (offers.has(rival) or assessed.has(rival))
+      rival.bracket().high <= pool.target and (offers.has(rival) or assessed.has(rival))
     }
 
     invariant every premium: Money {
       (best is some(rival) and rival.cover.premium < premium)
-        == (undercuts(offers, premium, @target) or undercuts(assessed, premium, @target))
+        == (undercuts(offers, premium, pool.target) or undercuts(assessed, premium, pool.target))
     }
 
-    var ceiling = @target
+    var ceiling = pool.target
     if best is some(rival) {
       if rival.cover.premium < stack.cover.premium { break }
       if rival.cover.premium == stack.cover.premium { ceiling = rival.bracket().high }
     }
 
-    assessment = @assess(stack.cover, max_cells, ceiling)
+    assessment = assess(pool, stack.cover, max_cells, ceiling)
     if assessment.bracket().high <= ceiling { best = assessment }
     assessed.push(assessment)
   }
@@ -205,11 +119,11 @@ fn Pool.assess_stacks(
 
 // If nothing passes, the stack with the lowest pessimistic bound gets a row. This resumes each
 // stack that could still be that one. Taking the likeliest first rules most of the others out.
-fn Pool.refine_nearest(self, edit stacks: List<Assessment>, max_cells: CellCount) {
+fn refine_nearest(pool: Pool, edit stacks: List<Assessment>, max_cells: CellCount) {
   claim stacks.size == (old stacks).size
-  claim every i, stack in stacks { @narrows(stack, (old stacks)[i]) }
+  claim every i, stack in stacks { narrows(pool, stack, (old stacks)[i]) }
   claim every stack in stacks { not stack.estimate.is_paused() or is_beaten(stack, stacks) }
-  claim before bounds.refine(_, _, target, limit) { target == @target and limit == max_cells }
+  claim before bounds.refine(_, _, target, limit) { target == pool.target and limit == max_cells }
 
   order = List.filled_by(stacks.size, at => at).sorted_by(at => stacks[at].bracket().high)
   var lowest = stacks.map(stack => stack.bracket().high).min() else return
@@ -219,13 +133,13 @@ fn Pool.refine_nearest(self, edit stacks: List<Assessment>, max_cells: CellCount
       not stacks[i].estimate.is_paused() or stacks[i].bracket().low > lowest
     }
 
-    stacks[at] = @resume(stacks[at], max_cells, lowest)
+    stacks[at] = resume(pool, stacks[at], max_cells, lowest)
     lowest = min(lowest, stacks[at].bracket().high)
   }
 }
 
-pub fn Pool.compare(
-  self,
+pub fn compare(
+  pool: Pool,
   offers: [Offer],
   max_cells: CellCount,
   stacks: [Stack] = [],
@@ -248,31 +162,32 @@ pub fn Pool.compare(
   }
 
   // No time is spent on the others.
-  claim Pool.assess.calls.size == 1 + offers.size + result.stacks.size
+  claim assess.calls.size == 1 + offers.size + result.stacks.size
 
   // Each is judged on the bracket for its own contracts and premium, and so is the pool alone.
   claim every each in result.offers + result.stacks {
-    @is_bracket_for(each.cover.contracts, each.bracket())
+    is_bracket_for(pool, each.cover.contracts, each.bracket())
   }
 
-  claim @is_bracket_for(
+  claim is_bracket_for(
+    pool,
     [Contract { premium: 0, retention: 0, limit: 0, share: 0 }],
     result.uncovered.bracket(),
   )
 
   // Each is refined for the pool's own target, and as far as the limit that was given, unless
   // it's a stack that's sure to get no row.
-  claim before bounds.refine(_, _, target, limit) { target == @target and limit == max_cells }
-  claim result.is_conclusive(@target)
+  claim before bounds.refine(_, _, target, limit) { target == pool.target and limit == max_cells }
+  claim result.is_conclusive(pool.target)
 
   // The choice is one of them, and its pessimistic bound meets the target.
   claim if result.cheapest is some(chosen) {
-    (result.offers + result.stacks).has(chosen) and chosen.bracket().high <= @target
+    (result.offers + result.stacks).has(chosen) and chosen.bracket().high <= pool.target
   }
 
   // If any offer's or stack's does, there's a choice, and it costs no more.
   claim every other in result.offers + result.stacks {
-    if other.bracket().high <= @target {
+    if other.bracket().high <= pool.target {
       result.cheapest is some(chosen) and chosen.cover.premium <= other.cover.premium
     }
   }
@@ -287,16 +202,18 @@ pub fn Pool.compare(
   }
 
   // The pool is never told to spend all its reserves on a premium, unless it accepts certain ruin.
-  claim if result.cheapest is some(chosen) and @target < 1 { chosen.cover.premium < @reserves }
+  claim if result.cheapest is some(chosen) and pool.target < 1 {
+    chosen.cover.premium < pool.reserves
+  }
 
-  uncovered = @assess(Cover(Offer { name: no_cover_name, contract: no_cover }), max_cells)
+  uncovered = assess(pool, Cover(Offer { name: no_cover_name, contract: no_cover }), max_cells)
   var assessed = List<Assessment>()
-  for offer in offers { assessed.push(@assess(Cover(offer), max_cells)) }
+  for offer in offers { assessed.push(assess(pool, Cover(offer), max_cells)) }
 
-  var stacked = @assess_stacks(stacks, assessed, max_cells)
-  cheapest = cheapest_passing(assessed + stacked, @target)
-  prove every each in assessed { @is_bracket_for(each.cover.contracts, each.bracket()) }
-  if cheapest is none { @refine_nearest(edit stacked, max_cells) }
-  prove every each in stacked { @is_bracket_for(each.cover.contracts, each.bracket()) }
+  var stacked = assess_stacks(pool, stacks, assessed, max_cells)
+  cheapest = cheapest_passing(assessed + stacked, pool.target)
+  prove every each in assessed { is_bracket_for(pool, each.cover.contracts, each.bracket()) }
+  if cheapest is none { refine_nearest(pool, edit stacked, max_cells) }
+  prove every each in stacked { is_bracket_for(pool, each.cover.contracts, each.bracket()) }
   Comparison { uncovered, offers: assessed, stacks: stacked, stack_count: stacks.size, cheapest }
 }

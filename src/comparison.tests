@@ -1,17 +1,23 @@
 import ./amounts { Share }
+import ./bounds { Bracket }
 import ./model { Quote, all_stacks, model_error, name_of, offers_of, retained, ruin_chance }
 import ./panjer { Panjer }
+import ./pool { Flood }
 import ./report
 import ./stacks { StackSize, find_stacks }
 
 // Without cover, one flood exhausts this pool.
-const pool = Pool { catalog: [Flood { rate: 0.01, cost: 1000 }], reserves: 1000, target: 0.001 }
+const plain_pool = Pool {
+  catalog: [Flood { rate: 0.01, cost: 1000 }],
+  reserves: 1000,
+  target: 0.001,
+}
 
 fn offer(take name: Text, premium: Money, retention: Money) -> Offer {
   Offer { name, contract: Contract { premium, retention, limit: 1000, share: 1 } }
 }
 
-fn chosen_from(offers: [Offer]) -> Text? { pool.compare(offers, 1000).cheapest?.cover.name }
+fn chosen_from(offers: [Offer]) -> Text? { compare(plain_pool, offers, 1000).cheapest?.cover.name }
 
 test "the cheapest offer that passes is chosen, wherever it's listed" {
   offers = [offer("dear", 50, 100), offer("fair", 20, 500), offer("thin", 10, 995)]
@@ -35,17 +41,18 @@ test "the premium comes out of the reserves, and reaching zero exhausts them" {
 }
 
 test "a premium that takes all the reserves is certain ruin, however good the cover" {
-  assessment = pool.assess(Cover(offer("total", each(1000, 5000), 0)), 1000)
+  assessment = assess(plain_pool, Cover(offer("total", each(1000, 5000), 0)), 1000)
   expect assessment.bracket() == Bracket { low: 1, high: 1 }
     and assessment.estimate.stage is :gridless
 }
 
 test "an offer that the grid can't decide isn't chosen" {
-  uneven = Pool { ..pool, catalog: pool.catalog + [Flood { rate: 1e-9, cost: 0.01 }] }
+  uneven = Pool { ..plain_pool, catalog: plain_pool.catalog + [Flood { rate: 1e-9, cost: 0.01 }] }
   offers = [offer("close", 20, 979.5)]
-  coarse = uneven.compare(offers, 100)
-  expect coarse.offers[0].bracket().verdict(pool.target) == :undecided and coarse.cheapest is none
-  expect uneven.compare(offers, 10_000).cheapest is not none
+  coarse = compare(uneven, offers, 100)
+  expect coarse.offers[0].bracket().verdict(plain_pool.target) == :undecided
+    and coarse.cheapest is none
+  expect compare(uneven, offers, 10_000).cheapest is not none
 }
 
 // Amounts are in cents, rates in hundredths, and shares in quarters.
@@ -96,7 +103,7 @@ test "every offer's bracket holds the model's chance, and the choice is really s
   }
 
   offers = terms.map(offer_of)
-  comparison = small.compare(offers, Int(max_cells) + 1)
+  comparison = compare(small, offers, Int(max_cells) + 1)
   for i, assessment in comparison.offers {
     exact = model_chance(floods, small.reserves.units, terms[i])
     expect F64(assessment.bracket().low) <= exact + model_error
@@ -119,7 +126,7 @@ test "floods that never happen or cost nothing change nothing in the comparison"
   padded = Pool { ..plain, catalog: [idle] + catalog }
 
   offers = terms.map(offer_of)
-  expect padded.compare(offers, Int(max_cells) + 1) == plain.compare(offers, Int(max_cells) + 1)
+  expect compare(padded, offers, Int(max_cells) + 1) == compare(plain, offers, Int(max_cells) + 1)
 }
 
 // Less any premium, these are still more cents than the first grid has cells.
@@ -143,11 +150,11 @@ test "an offer that takes several grids holds the model's chance, and passes onl
 
   // The target is as near the true chance as it can be while the first grid leaves it undecided.
   var large = Pool { catalog: catalog_of(floods), reserves: Money.units(reserves), target: 0 }
-  first = large.compare(offers, 1000).offers[0]
+  first = compare(large, offers, 1000).offers[0]
   (low, high) = (first.bracket().low.units, first.bracket().high.units)
   large.target = Chance.units((exact * 1e9 + each(0.0, 2.0)).to_int_clamped(low, high - 1))
 
-  comparison = large.compare(offers, max_cells)
+  comparison = compare(large, offers, max_cells)
   refined = comparison.offers[0]
   expect (refined.estimate.step() != first.estimate.step()) == (high - low > 1)
   expect F64(refined.bracket().low) <= exact + model_error
@@ -159,17 +166,17 @@ fn layer(take name: Text, premium: Money, retention: Money, limit: Money) -> Off
   Offer { name, contract: Contract { premium, retention, limit, share: 1 } }
 }
 
-fn Pool.compare_stacked(self, offers: [Offer], stack_size: StackSize) -> Comparison {
-  @compare(offers, 1000, find_stacks(offers, @reserves, stack_size))
+fn compare_stacked(pool: Pool, offers: [Offer], stack_size: StackSize) -> Comparison {
+  compare(pool, offers, 1000, find_stacks(offers, pool.reserves, stack_size))
 }
 
 // One flood exhausts this pool, unless its cover pays 700 more than it costs.
-const exposed = Pool { ..pool, catalog: [Flood { rate: 0.01, cost: 1700 }] }
+const exposed = Pool { ..plain_pool, catalog: [Flood { rate: 0.01, cost: 1700 }] }
 
 test "a stack is chosen when it's cheaper than any offer that passes" {
   offers = [layer("whole", 50, 0, 1700), layer("low", 10, 0, 400), layer("high", 20, 400, 400)]
-  expect exposed.compare_stacked(offers, 2).cheapest?.cover.name == "low + high"
-  expect exposed.compare_stacked(offers, 1).cheapest?.cover.name == "whole"
+  expect compare_stacked(exposed, offers, 2).cheapest?.cover.name == "low + high"
+  expect compare_stacked(exposed, offers, 1).cheapest?.cover.name == "whole"
 }
 
 test "a tie goes to the lower bound, then to a single offer, and then by stack order" {
@@ -182,14 +189,14 @@ test "a tie goes to the lower bound, then to a single offer, and then by stack o
     ([layer("free", 0, 0, 0), a, b], "a + b"),
     ([b, layer("c", 10, 800, 150), a], "b + a"),
   )
-  expect exposed.compare_stacked(offers, 3).cheapest?.cover.name == chosen
+  expect compare_stacked(exposed, offers, 3).cheapest?.cover.name == chosen
 }
 
 test "a stack that costs more than something that passes isn't bracketed" {
   // "a + b" passes at 30. "a + c" costs as much, and the other two stacks cost more.
   thirds = [layer("a", 10, 0, 400), layer("b", 20, 400, 400), layer("c", 20, 800, 400)]
   (whole, bracketed): (Money, Int) = each((29.99, 0), (30, 2), (100, 2))
-  comparison = exposed.compare_stacked(thirds + [layer("whole", whole, 0, 1700)], 3)
+  comparison = compare_stacked(exposed, thirds + [layer("whole", whole, 0, 1700)], 3)
   expect comparison.stack_count == 4 and comparison.stacks.size == bracketed
 
   // Each assessment takes one exact grid, and a run of the recursion for each bound.
@@ -197,28 +204,28 @@ test "a stack that costs more than something that passes isn't bracketed" {
 }
 
 test "a pool that passes with no cover still has its stacks bracketed" {
-  marginal = Pool { ..pool, catalog: [Flood { rate: 0.01, cost: 999 }] }
-  comparison = marginal.compare_stacked([layer("a", 5, 0, 1), layer("b", 5, 1, 1)], 2)
+  marginal = Pool { ..plain_pool, catalog: [Flood { rate: 0.01, cost: 999 }] }
+  comparison = compare_stacked(marginal, [layer("a", 5, 0, 1), layer("b", 5, 1, 1)], 2)
   expect comparison.uncovered.bracket().high <= marginal.target and comparison.cheapest is none
   expect comparison.stacks.size == 1
 }
 
 // Judges some quotes together, as one offer that pays nothing toward floods that cost what the
 // members and the quotes leave of them.
-fn Pool.assess_as_one(self, quotes: [Quote], max_cells: CellCount) -> Assessment {
+fn assess_as_one(pool: Pool, quotes: [Quote], max_cells: CellCount) -> Assessment {
   net = Pool {
-    ..self,
+    ..pool,
     deductible: 0,
-    catalog: @catalog.map(flood => Flood {
+    catalog: pool.catalog.map(flood => Flood {
       ..flood,
-      cost: Money.units(retained(flood.cost.units, quotes, @deductible.units)),
+      cost: Money.units(retained(flood.cost.units, quotes, pool.deductible.units)),
     }),
   }
 
   premium = quotes.sum(quote => quote.premium)
-  assessment = net.compare([layer("", Money.units(premium), 0, 0)], max_cells).offers[0]
+  assessment = compare(net, [layer("", Money.units(premium), 0, 0)], max_cells).offers[0]
   losses: List<(Int, F64)> = net.catalog.map(flood => (flood.cost.units, flood.rate))
-  exact = ruin_chance(losses, @reserves.units - premium)
+  exact = ruin_chance(losses, pool.reserves.units - premium)
   expect F64(assessment.bracket().low) <= exact + model_error
   expect exact - model_error <= F64(assessment.bracket().high)
   assessment
@@ -250,11 +257,11 @@ test "a stack is judged as one offer would be, and the choice is the best of all
 
   // The target is one that some offer or stack only just meets, or only just doesn't.
   if not sets.is_empty() {
-    near = small.assess_as_one(sets[Int(pick) % sets.size].map(at => quotes[at]), cells).bracket()
+    near = assess_as_one(small, sets[Int(pick) % sets.size].map(at => quotes[at]), cells).bracket()
     small.target = each(near.low, near.high)
   }
 
-  expected = sets.map(set => small.assess_as_one(set.map(at => quotes[at]), cells))
+  expected = sets.map(set => assess_as_one(small, set.map(at => quotes[at]), cells))
   var best: Int? = none
   for i, next in expected {
     if next.bracket().high > small.target { continue }
@@ -268,10 +275,10 @@ test "a stack is judged as one offer would be, and the choice is the best of all
   }
 
   offers = offers_of(quotes)
-  comparison = small.compare(offers, cells, find_stacks(offers, small.reserves, stack_size))
+  comparison = compare(small, offers, cells, find_stacks(offers, small.reserves, stack_size))
   expect comparison.cheapest?.cover.name == best.map(at => name_of(sets[at]))
 
-  alone = small.assess_as_one([], cells)
+  alone = assess_as_one(small, [], cells)
   expect comparison.uncovered.estimate == alone.estimate
 
   dearest = best.map(at => expected[at].cover.premium) else small.reserves
@@ -285,10 +292,10 @@ test "a stack is judged as one offer would be, and the choice is the best of all
 }
 
 // Returns how a cover stands after each grid, if it's refined as far as an offer would be.
-fn Pool.stages(self, cover: Cover) -> List<Assessment> {
-  var stages = [1000, 2000, 4000, 8000].map(cells => @assess(cover, cells))
-  stages.dedup_by(stage => stage.estimate.step())
-  stages
+fn stages(pool: Pool, cover: Cover) -> List<Assessment> {
+  var all = [1000, 2000, 4000, 8000].map(cells => assess(pool, cover, cells))
+  all.dedup_by(stage => stage.estimate.step())
+  all
 }
 
 // A premium, a share in quarters and a limit for each of some layers that can all be stacked.
@@ -316,16 +323,16 @@ test "no grid goes on a stack that's sure to get no row, and the report is as if
   stacks = find_stacks(offers, bare.reserves, 3)
 
   // Nothing meets the first target, and everything the last. Some stack is close to the others.
-  near = bare.assess(stacks[Int(pick) % stacks.size].cover, 8000).bracket()
+  near = assess(bare, stacks[Int(pick) % stacks.size].cover, 8000).bracket()
   aimed = Pool { ..bare, target: each(0, near.low, near.high, 0.999) }
 
-  alone = aimed.stages(Cover(Offer { name: no_cover_name, contract: no_cover }))
+  alone = stages(aimed, Cover(Offer { name: no_cover_name, contract: no_cover }))
   covers = offers.map(offer => Cover(offer)) + stacks.map(stack => stack.cover)
-  staged = covers.map(cover => aimed.stages(cover))
-  full = staged.map(stages => stages[stages.size - 1])
+  staged = covers.map(cover => stages(aimed, cover))
+  full = staged.map(each => each[each.size - 1])
   cheapest = cheapest_passing(full, aimed.target)
 
-  var grids = alone.size + staged[..offers.size].sum(stages => stages.size)
+  var grids = alone.size + staged[..offers.size].sum(each => each.size)
   for at in offers.size..covers.size {
     premium = covers[at].premium
     if cheapest is some(chosen) and chosen.cover.premium < premium { break }
@@ -333,7 +340,7 @@ test "no grid goes on a stack that's sure to get no row, and the report is as if
     // To get a row, it has to meet the target and beat any that came before it at its price. If
     // nothing passes, it has to come nearer than the first grid showed another stack to be.
     bars = if cheapest is none {
-      staged[offers.size..].map(stages => stages[0].bracket().high)
+      staged[offers.size..].map(each => each[0].bracket().high)
     } else {
       full[..at].filter(each => each.cover.premium == premium).map(each => each.bracket().high)
         + [aimed.target]
@@ -344,7 +351,7 @@ test "no grid goes on a stack that's sure to get no row, and the report is as if
   }
 
   earlier_calls = Panjer.annual_totals.calls.size
-  comparison = aimed.compare(offers, 8000, stacks)
+  comparison = compare(aimed, offers, 8000, stacks)
   expect Panjer.annual_totals.calls.size - earlier_calls <= 2 * grids
 
   expected = Comparison {
@@ -362,14 +369,14 @@ test "a deductible can let a cheaper offer pass, or the pool alone" {
   offers = [offer("fair", 20, 500), offer("thin", 10, 995)]
   (deductible, chosen, is_safe_alone): (Money, Str, Bool) =
     each((0, "fair", false), (0.01, "fair", true), (5, "fair", true), (5.01, "thin", true))
-  comparison = Pool { ..pool, deductible }.compare(offers, 1000)
+  comparison = compare(Pool { ..plain_pool, deductible }, offers, 1000)
   expect comparison.cheapest?.cover.name == chosen
-  expect (comparison.uncovered.bracket().high <= pool.target) == is_safe_alone
+  expect (comparison.uncovered.bracket().high <= plain_pool.target) == is_safe_alone
 }
 
 test "an offer doesn't pass by paying for what the members already pay" {
   // Counting both the deductible and the whole layer would leave the pool 900, and not 1,200.
-  comparison = Pool { ..exposed, deductible: 400 }.compare([layer("low", 10, 100, 400)], 1000)
+  comparison = compare(Pool { ..exposed, deductible: 400 }, [layer("low", 10, 100, 400)], 1000)
   expect comparison.offers[0].bracket() == Bracket { low: 0.009950166, high: 0.009950167 }
   expect comparison.cheapest is none
 }

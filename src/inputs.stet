@@ -2,8 +2,9 @@
 import csv
 import unicode
 import ./amounts { Money, Rate, Share, has_extra_places }
-import ./comparison { Flood, no_cover_name }
+import ./comparison { no_cover_name }
 import ./contract { Contract, Offer }
+import ./pool { Flood }
 import ./stacks { StackSize }
 
 pub data BadInput { message: Text }

@@ -7,9 +7,10 @@ import cli
 import io
 import system
 import ./amounts { Chance, Money, SignedMoney, has_extra_places }
-import ./comparison { Pool }
+import ./comparison { compare }
 import ./grid { most_cells }
 import ./inputs
+import ./pool { Pool }
 import ./report
 import ./stacks { StackSize, find_stacks, most_stacks }
 
@@ -90,7 +91,7 @@ fn run(options: Options) -> Exit {
   // The exit code says that an offer passes exactly when an offer's or a stack's pessimistic bound,
   // for the reserves and deductible that were given, meets the target that was given.
   claim if succeeds {
-    last Pool.compare(judged, _, _, _) returned found
+    last compare(judged, _, _, _) returned found
       and judged.reserves == options.reserves.amount
       and judged.deductible == options.deductible.amount
       and judged.target == options.target
@@ -103,14 +104,14 @@ fn run(options: Options) -> Exit {
   }
 
   // The comparison is of all that was read from the two files, with the limit that was given.
-  claim before Pool.compare(judged, listed, limit, _) {
+  claim before compare(judged, listed, limit, _) {
     limit == options.max_cells
       and (last inputs.read_catalog returned floods and identical(judged.catalog, floods))
       and (last inputs.read_offers returned parsed and listed == parsed)
   }
 
   // It's also of all the stacks that those offers make, for the reserves and size that were given.
-  claim before Pool.compare(_, listed, _, stacked) {
+  claim before compare(_, listed, _, stacked) {
     last find_stacks(searched, reserves, size) returned found
       and searched == listed
       and reserves == options.reserves.amount
@@ -120,7 +121,7 @@ fn run(options: Options) -> Exit {
 
   // The report is of that comparison, and a run that fails never exits as if it had an answer.
   claim before report.render(shown, results, size) {
-    last Pool.compare(judged, _, _, _) returned found
+    last compare(judged, _, _, _) returned found
       and identical(shown, judged)
       and results == found
       and size == options.stack
@@ -158,7 +159,7 @@ fn run(options: Options) -> Exit {
     }
   }
 
-  comparison = pool.compare(offers, options.max_cells, stacks)
+  comparison = compare(pool, offers, options.max_cells, stacks)
 
   io.write_stdout(report.render(pool, comparison, options.stack)) catch e {
     fail Failure { exit: :output_lost, message: "the report is incomplete: {e.text()}" }

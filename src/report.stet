@@ -1,8 +1,10 @@
 // Writes a comparison as text for the actuary.
 import unicode
 import ./amounts { Chance, Money }
+import ./assessment { Assessment }
 import ./bounds { Verdict }
-import ./comparison { Assessment, Comparison, Pool }
+import ./comparison { Comparison }
+import ./pool { Pool }
 import ./stacks { StackSize }
 
 table verdict_word(verdict: Verdict) -> Str {

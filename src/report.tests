@@ -1,7 +1,8 @@
 import ./bounds { Bracket, Estimate, certain_ruin }
-import ./comparison { Flood }
+import ./comparison { compare }
 import ./contract { Contract, Offer, no_cover }
 import ./cover { Cover }
+import ./pool { Flood }
 
 fn assessed(take name: Text, premium: Money, low: Chance, high: Chance) -> Assessment {
   cover = Cover(Offer { name, contract: Contract { ..no_cover, premium } })
@@ -202,9 +203,9 @@ test "the report only holds out hope of an offer that could still pass, or still
   pool = Pool { catalog, reserves, target: Chance.units(thousandths * 1_000_000) }
 
   offers = [Offer { name: "A", contract: no_cover }]
-  comparison = pool.compare(offers, each(1, max_cells))
+  comparison = compare(pool, offers, each(1, max_cells))
   found = comparison.offers[0]
-  finest = pool.compare(offers, 10_000_000).offers[0]
+  finest = compare(pool, offers, 10_000_000).offers[0]
 
   text = render(pool, comparison)
   could_pass = found.bracket().low < pool.target < found.bracket().high
