@@ -1,12 +1,14 @@
-// Judges offers and stacks against the pool's target, and picks the cheapest that passes.
-import ./amounts { Chance, Money }
-import ./assessment { Assessment, assess, is_bracket_for, narrows, resume }
+// Compares the pool alone, every offer and their stacks, and gathers what the report needs.
+import ./amounts { Chance }
+import ./assessment { Assessment, assess, is_bracket_for }
 import ./bounds
+import ./choice { cheapest_passing }
 import ./contract { Contract, Offer, no_cover }
 import ./cover { Cover }
 import ./grid { CellCount }
 import ./pool { Pool }
 import ./stacks { Stack, is_by_premium }
+import ./triage { assess_stacks, may_stay_paused, refine_nearest }
 
 // The name of the row for the pool alone.
 pub const no_cover_name = "(no cover)"
@@ -27,115 +29,8 @@ pub spec fn Comparison.is_conclusive(self, target: Chance) -> Bool {
     and (if @cheapest is some(chosen) { not chosen.estimate.is_paused() })
     and (every offer in @offers { not offer.estimate.is_paused() })
     and every stack in @stacks {
-      not stack.estimate.is_paused()
-        or if @cheapest is some(chosen) {
-          stack.bracket().low > target
-            or (stack.cover.premium >= chosen.cover.premium and is_beaten(stack, [chosen]))
-        } else {
-          stack.bracket().low > target and is_beaten(stack, @stacks)
-        }
+      if stack.estimate.is_paused() { may_stay_paused(stack, @stacks, @cheapest, target) }
     }
-}
-
-// Between equal premiums, it takes the lower pessimistic bound, and then the earlier one.
-fn cheapest_passing(assessed: [Assessment], target: Chance) -> Assessment? {
-  assessed
-    .filter(each => each.bracket().verdict(target) is :passes)
-    .min_by(each => (each.cover.premium, each.bracket().high))
-}
-
-// Whether one of these passes for less than `premium`.
-spec fn undercuts(assessed: [Assessment], premium: Money, target: Chance) -> Bool {
-  any each in assessed {
-    each.bracket().high <= target and each.cover.premium < premium
-  }
-}
-
-// Whether one of these has a pessimistic bound that no grid could bring the stack's down to.
-spec fn is_beaten(stack: Assessment, others: [Assessment]) -> Bool {
-  any other in others { other.bracket().high < stack.bracket().low }
-}
-
-// Whether one of those also passes, at the same premium.
-spec fn loses_tie(stack: Assessment, others: [Assessment], target: Chance) -> Bool {
-  any other in others {
-    other.bracket().high < stack.bracket().low
-      and other.bracket().high <= target
-      and other.cover.premium == stack.cover.premium
-  }
-}
-
-// Assesses the stacks in order, until one costs more than an offer or a stack that passes. Each is
-// paused as soon as it fails, or is riskier than something that passes at the same premium.
-fn assess_stacks(
-  pool: Pool,
-  stacks: [Stack],
-  offers: [Assessment],
-  max_cells: CellCount,
-) -> List<Assessment> {
-  proved require is_by_premium(stacks)
-  claim result.size <= stacks.size and assess.calls.size == result.size
-  claim every i, each in result { each.cover == stacks[i].cover }
-  claim every each in result { is_bracket_for(pool, each.cover.contracts, each.bracket()) }
-  claim before bounds.refine(_, _, target, limit) { target == pool.target and limit == max_cells }
-  claim every each in result {
-    not each.estimate.is_paused()
-      or each.bracket().low > pool.target
-      or loses_tie(each, offers, pool.target)
-      or loses_tie(each, result, pool.target)
-  }
-
-  claim every i, stack in stacks {
-    (i >= result.size)
-      == (undercuts(offers, stack.cover.premium, pool.target)
-        or undercuts(result, stack.cover.premium, pool.target))
-  }
-
-  var assessed = List<Assessment>()
-  var best = cheapest_passing(offers, pool.target)
-  for stack in stacks {
-    invariant if best is some(rival) {
-      rival.bracket().high <= pool.target and (offers.has(rival) or assessed.has(rival))
-    }
-
-    invariant every premium: Money {
-      (best is some(rival) and rival.cover.premium < premium)
-        == (undercuts(offers, premium, pool.target) or undercuts(assessed, premium, pool.target))
-    }
-
-    var ceiling = pool.target
-    if best is some(rival) {
-      if rival.cover.premium < stack.cover.premium { break }
-      if rival.cover.premium == stack.cover.premium { ceiling = rival.bracket().high }
-    }
-
-    assessment = assess(pool, stack.cover, max_cells, ceiling)
-    if assessment.bracket().high <= ceiling { best = assessment }
-    assessed.push(assessment)
-  }
-
-  assessed
-}
-
-// If nothing passes, the stack with the lowest pessimistic bound gets a row. This resumes each
-// stack that could still be that one. Taking the likeliest first rules most of the others out.
-fn refine_nearest(pool: Pool, edit stacks: List<Assessment>, max_cells: CellCount) {
-  claim stacks.size == (old stacks).size
-  claim every i, stack in stacks { narrows(pool, stack, (old stacks)[i]) }
-  claim every stack in stacks { not stack.estimate.is_paused() or is_beaten(stack, stacks) }
-  claim before bounds.refine(_, _, target, limit) { target == pool.target and limit == max_cells }
-
-  order = List.filled_by(stacks.size, at => at).sorted_by(at => stacks[at].bracket().high)
-  var lowest = stacks.map(stack => stack.bracket().high).min() else return
-  for done, at in order {
-    invariant any stack in stacks { stack.bracket().high <= lowest }
-    invariant every i in order[..done] {
-      not stacks[i].estimate.is_paused() or stacks[i].bracket().low > lowest
-    }
-
-    stacks[at] = resume(pool, stacks[at], max_cells, lowest)
-    lowest = min(lowest, stacks[at].bracket().high)
-  }
 }
 
 pub fn compare(

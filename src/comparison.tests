@@ -1,4 +1,4 @@
-import ./amounts { Share }
+import ./amounts { Money, Share }
 import ./bounds { Bracket }
 import ./model { Quote, all_stacks, model_error, name_of, offers_of, retained, ruin_chance }
 import ./panjer { Panjer }
