@@ -10,9 +10,6 @@ import ./pool { Pool }
 import ./stacks { Stack, is_by_premium }
 import ./triage { assess_stacks, may_stay_paused, refine_nearest }
 
-// The name of the row for the pool alone.
-pub const no_cover_name = "(no cover)"
-
 // `stacks` is in stack order, and leaves out those that cost more than `cheapest`. `stack_count`
 // includes them.
 pub data Comparison {
@@ -101,7 +98,7 @@ pub fn compare(
     chosen.cover.premium < pool.reserves
   }
 
-  uncovered = assess(pool, Cover(Offer { name: no_cover_name, contract: no_cover }), max_cells)
+  uncovered = assess(pool, Cover(no_cover), max_cells)
   var assessed = List<Assessment>()
   for offer in offers { assessed.push(assess(pool, Cover(offer), max_cells)) }
 

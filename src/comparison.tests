@@ -326,7 +326,7 @@ test "no grid goes on a stack that's sure to get no row, and the report is as if
   near = assess(bare, stacks[Int(pick) % stacks.size].cover, 8000).bracket()
   aimed = Pool { ..bare, target: each(0, near.low, near.high, 0.999) }
 
-  alone = stages(aimed, Cover(Offer { name: no_cover_name, contract: no_cover }))
+  alone = stages(aimed, Cover(no_cover))
   covers = offers.map(offer => Cover(offer)) + stacks.map(stack => stack.cover)
   staged = covers.map(cover => stages(aimed, cover))
   full = staged.map(each => each[each.size - 1])

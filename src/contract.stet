@@ -5,9 +5,13 @@ import ./amounts { Money, Share }
 // `retention`, counting at most `limit` of that excess.
 pub data Contract { premium: Money, retention: Money, limit: Money, share: Share }
 
-pub const no_cover = Contract { premium: 0, retention: 0, limit: 0, share: 0 }
-
 pub data Offer { name: Text, contract: Contract }
+
+// The pool alone is judged as if it had bought this.
+pub const no_cover = Offer {
+  name: "(no cover)",
+  contract: Contract { premium: 0, retention: 0, limit: 0, share: 0 },
+}
 
 // The members pay `deducted`, the pool `retained`, and its reinsurers `reinsured`.
 pub data Split { deducted: Money = 0, retained: Money, reinsured: Money }

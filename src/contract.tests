@@ -23,7 +23,7 @@ test "the largest amounts don't overflow" {
 }
 
 test "with no cover the pool keeps everything" (cost: Money) {
-  expect no_cover.split(cost) == Split { retained: cost, reinsured: 0 }
+  expect no_cover.contract.split(cost) == Split { retained: cost, reinsured: 0 }
 }
 
 test "the members pay the deductible, and the retention is still measured from the bottom" {

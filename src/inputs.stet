@@ -2,8 +2,7 @@
 import csv
 import unicode
 import ./amounts { Money, Rate, Share, has_extra_places }
-import ./comparison { no_cover_name }
-import ./contract { Contract, Offer }
+import ./contract { Contract, Offer, no_cover }
 import ./pool { Flood }
 import ./stacks { StackSize }
 
@@ -162,7 +161,7 @@ pub fn read_offers(text: Str, stack_size: StackSize = 1) -> List<Offer> {
 
     // The report identifies its choice by name alone.
     seen = appearance(name)
-    if seen == no_cover_name {
+    if seen == no_cover.name {
       fail BadInput { message: "line {reader.line}: \"{seen}\" is the row for the pool alone" }
     }
 

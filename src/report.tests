@@ -5,7 +5,7 @@ import ./cover { Cover }
 import ./pool { Flood }
 
 fn assessed(take name: Text, premium: Money, low: Chance, high: Chance) -> Assessment {
-  cover = Cover(Offer { name, contract: Contract { ..no_cover, premium } })
+  cover = Cover(Offer { name, contract: Contract { ..no_cover.contract, premium } })
   stage: bounds.Stage = :finished(step: 250_000, is_finest: false)
   Assessment { cover, estimate: Estimate { bracket: Bracket { low, high }, stage } }
 }
@@ -202,7 +202,7 @@ test "the report only holds out hope of an offer that could still pass, or still
   catalog.push(Flood { rate: rate_at_target * each(1.0, 0.5), cost: reserves })
   pool = Pool { catalog, reserves, target: Chance.units(thousandths * 1_000_000) }
 
-  offers = [Offer { name: "A", contract: no_cover }]
+  offers = [Offer { name: "A", contract: no_cover.contract }]
   comparison = compare(pool, offers, each(1, max_cells))
   found = comparison.offers[0]
   finest = compare(pool, offers, 10_000_000).offers[0]

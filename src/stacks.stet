@@ -23,7 +23,7 @@ spec fn is_selection(positions: [Int], offers: [Offer]) -> Bool {
 }
 
 spec fn contracts_at(positions: [Int], offers: [Offer]) -> [Contract] {
-  positions.map(at => offers.get(at)?.contract else no_cover)
+  positions.map(at => offers.get(at)?.contract else no_cover.contract)
 }
 
 // Whether the pool may buy the offers at these positions together.
