@@ -39,7 +39,7 @@ fn quoted_name(assessment: Assessment) -> Text {
   "\"{unicode.format_table([[assessment.cover.name]], []).trim_suffix("\n")}\""
 }
 
-// Whether deciding this offer could change which one is cheapest.
+// Whether deciding this offer or stack could change which one is cheapest.
 fn could_be_cheapest(assessment: Assessment, cheapest: Assessment?, target: Chance) -> Bool {
   // A risk is always above its optimistic bound, so it can't meet a target that equals that bound.
   if not (assessment.bracket().low < target < assessment.bracket().high) { return false }
@@ -79,8 +79,41 @@ fn shown_stacks(comparison: Comparison, target: Chance) -> List<Assessment> {
   })
 }
 
+fn heading(pool: Pool, comparison: Comparison, stack_size: StackSize) -> Text {
+  var text = "Catalog:  {pool.catalog.size.with_noun("flood", "floods")}\n"
+  if pool.deductible > 0 {
+    text.add("Members:  pay the first {money_text(pool.deductible)} of each flood\n")
+  }
+
+  text.add("Reserves: {money_text(pool.reserves)}\n")
+  text.add("Target:   at most a {pool.target} chance of exhausting the reserves in a year\n")
+  if stack_size > 1 {
+    text.add("Stacks:   {comparison.stack_count.with_commas()} of up to {stack_size} offers\n")
+  }
+
+  text
+}
+
+fn table_text(comparison: Comparison, target: Chance) -> Text {
+  proved require comparison.is_conclusive(target)
+
+  var rows: List<List<Text>> = [
+    ["Offer", "Premium", "Optimistic", "Pessimistic", "Grid step", "Verdict"],
+  ]
+  rows.push(row(comparison.uncovered, target))
+  listed = comparison.offers + shown_stacks(comparison, target)
+  for at, assessment in listed {
+    invariant rows.size == at + 2 and rows[1] == row(comparison.uncovered, target)
+    invariant every i in 0..at { rows[i + 2] == row(listed[i], target) }
+
+    rows.push(row(assessment, target))
+  }
+
+  unicode.format_table(rows, [:left, :right, :right, :right, :right, :left])
+}
+
 fn conclusion(comparison: Comparison, target: Chance) -> Text {
-  // The first line names the chosen offer and its premium, or says that there's none.
+  // The first line names the choice and its premium, or says that there's none.
   spec first_line = if comparison.cheapest is some(chosen) {
     premium = money_text(chosen.cover.premium)
     "The cheapest offer that passes is {quoted_name(chosen)}, at {premium}.\n"
@@ -108,15 +141,15 @@ fn conclusion(comparison: Comparison, target: Chance) -> Text {
 
   spec verdicts = text
 
-  for offer in comparison.offers + comparison.stacks {
+  for assessment in comparison.offers + comparison.stacks {
     // Any advice comes after those lines, and begins with a quoted name.
     invariant text.starts_with(verdicts)
     invariant text.size == verdicts.size or text[verdicts.size] == '"'
 
-    if could_be_cheapest(offer, comparison.cheapest, target) {
-      text.add("{quoted_name(offer)} is undecided, and could be the cheapest. ")
+    if could_be_cheapest(assessment, comparison.cheapest, target) {
+      text.add("{quoted_name(assessment)} is undecided, and could be the cheapest. ")
       text.add(
-        if offer.estimate.stage is :finished(_, true) {
+        if assessment.estimate.stage is :finished(_, true) {
           "No --max-cells can decide it.\n"
         } else {
           "A higher --max-cells may decide it.\n"
@@ -142,39 +175,10 @@ pub fn render(pool: Pool, comparison: Comparison, stack_size: StackSize = 1) -> 
   claim any unicode.format_table(shown, _) returned table {
     shown.size == expected.size + 2
       and shown[1] == row(comparison.uncovered, pool.target)
-      and (every i, offer in expected { shown[i + 2] == row(offer, pool.target) })
+      and (every i, each in expected { shown[i + 2] == row(each, pool.target) })
       and result.ends_with("\n{table}\n{conclusion(comparison, pool.target)}")
   }
 
-  var rows: List<List<Text>> = [
-    ["Offer", "Premium", "Optimistic", "Pessimistic", "Grid step", "Verdict"],
-  ]
-  rows.push(row(comparison.uncovered, pool.target))
-  listed = comparison.offers + shown_stacks(comparison, pool.target)
-  for at, offer in listed {
-    invariant rows.size == at + 2 and rows[1] == row(comparison.uncovered, pool.target)
-    invariant every i in 0..at { rows[i + 2] == row(listed[i], pool.target) }
-
-    rows.push(row(offer, pool.target))
-  }
-
-  var lines: List<Text> = ["Catalog:  {pool.catalog.size.with_noun("flood", "floods")}"]
-  if pool.deductible > 0 {
-    lines.push("Members:  pay the first {money_text(pool.deductible)} of each flood")
-  }
-
-  lines += [
-    "Reserves: {money_text(pool.reserves)}",
-    "Target:   at most a {pool.target} chance of exhausting the reserves in a year",
-  ]
-  if stack_size > 1 {
-    lines.push("Stacks:   {comparison.stack_count.with_commas()} of up to {stack_size} offers")
-  }
-
-  lines += [
-    "",
-    unicode.format_table(rows, [:left, :right, :right, :right, :right, :left]),
-    conclusion(comparison, pool.target),
-  ]
-  lines.join("\n")
+  table = table_text(comparison, pool.target)
+  "{heading(pool, comparison, stack_size)}\n{table}\n{conclusion(comparison, pool.target)}"
 }
