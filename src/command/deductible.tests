@@ -167,6 +167,29 @@ test "a deductible applies under a stack, and isn't one of its offers" with scen
     == CommandResult { stdout: report }
 }
 
+test "each of a stack's shares counts only above the deductible" with scenarios {
+  report = """
+    Catalog:  1 flood
+    Members:  pay the first 150,000.00 of each flood
+    Reserves: 100,000.00
+    Target:   at most a 0.005000000 chance of exhausting the reserves in a year
+    Stacks:   1 of up to 2 offers
+
+    Offer            Premium   Optimistic  Pessimistic   Grid step  Verdict
+    (no cover)          0.00  0.009950166  0.009950167  100,000.00  fails
+    Half            1,000.00  0.009950166  0.009950167   99,000.00  fails
+    Quarter         2,000.00  0.009950166  0.009950167   98,000.00  fails
+    Half + Quarter  3,000.00  0.000049667  0.000049668   62,500.00  passes
+
+    The cheapest offer that passes is "Half + Quarter", at 3,000.00.
+
+    """
+  floods = "rate,cost\n0.01,400000\n"
+  offers = offers_csv(["Half,1000,0,400000,0.5", "Quarter,2000,100000,300000,0.25"])
+  expect run_tool("{large_pool_options} --stack 2 --deductible 150000", floods, offers)
+    == CommandResult { stdout: report }
+}
+
 test "the deductible may have cents or an exponent" with scenarios {
   run = run_tool("{small_pool_options} --deductible {each("1234", "1234.00", "1.234e3")}")
   expect run.exit_code == 0 and run.stdout.contains("pay the first 1,234.00 of each flood\n")

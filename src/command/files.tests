@@ -92,3 +92,17 @@ test "a file is refused if two ditto marks make one row of two lines" with scena
       + "so look for a stray quotation mark"
   )
 }
+
+test "an open quote is reported before a bad value on an earlier line" with scenarios {
+  floods = "rate,cost,note\n0.1,some,Don\n0.1,2000,Ouse\n0.01,250000,\"big\n"
+  expect run_tool(large_pool_options, floods, offers_csv(["Wide,5000,20000,300000,1"])) == refused(
+    "floods: line 4: a quote isn't closed on this line, and a cell can't run over more than one, "
+      + "so look for a stray quotation mark"
+  )
+}
+
+test "two offers whose names only differ in what can't be seen are refused" with scenarios {
+  offers = offers_csv(["Bay Re,5000,20000,300000,1", "Bay\u{a0}Re\u{200b},1000,90000,10000,1"])
+  expect run_tool(large_pool_options, large_flood, offers)
+    == refused(`offers: line 3: there's already an offer named "Bay Re"`)
+}

@@ -111,6 +111,33 @@ test "a safer stack wins a tie with a single offer" with scenarios {
     == CommandResult { stdout: report }
 }
 
+test "of the stacks at one premium, only the one that passes has a row" with scenarios {
+  report = """
+    Catalog:  2 floods
+    Reserves: 107,000.00
+    Target:   at most a 0.015000000 chance of exhausting the reserves in a year
+    Stacks:   6 of up to 2 offers
+
+    Offer        Premium   Optimistic  Pessimistic  Grid step  Verdict
+    (no cover)      0.00  0.020485495  0.020485496   7,867.49  fails
+    Low         1,500.00  0.020485495  0.020485496   7,867.49  fails
+    Mid         1,500.00  0.020485495  0.020485496   7,867.49  fails
+    High        1,500.00  0.015289934  0.015289935     200.00  fails
+    Rest        1,500.00  0.020485495  0.020485496   7,867.49  fails
+    Mid + High  3,000.00  0.005542350  0.005542351     100.00  passes
+
+    The cheapest offer that passes is "Mid + High", at 3,000.00.
+
+    """
+  floods = "rate,cost\n5,7867.49\n0.02,138000\n"
+  offers = offers_csv([
+    "Low,1500,20000,30000,0.5", "Mid,1500,50000,30000,1", "High,1500,80000,60000,1",
+    "Rest,1500,20000,30000,0.5",
+  ])
+  expect run_tool("--reserves 107000 --target 0.015 --stack 2", floods, offers)
+    == CommandResult { stdout: report }
+}
+
 test "an undecided stack that could be the cheapest is pointed out" with scenarios {
   report = """
     Catalog:  2 floods

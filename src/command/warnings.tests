@@ -122,3 +122,22 @@ test "a target is pointed out just when it allows ruin in one year of ten or mor
   expect run.exit_code == exit_code and run.stdout.contains("at most a {target} chance")
   expect run.stderr == if target * 10 >= 1 { percentage_warning } else { "" }
 }
+
+test "a spreadsheet's export and a high target get a report, and both warnings" with scenarios {
+  report = """
+    Catalog:  2 floods
+    Reserves: 100,000.00
+    Target:   at most a 0.100000000 chance of exhausting the reserves in a year
+
+    Offer        Premium   Optimistic  Pessimistic  Grid step  Verdict
+    (no cover)      0.00  0.181269246  0.181269247   1,200.50  fails
+    Thin        1,000.00  0.181269246  0.181269247   1,200.50  fails
+    Wide        5,000.00  0.000002258  0.000002259     100.00  passes
+
+    The cheapest offer that passes is "Wide", at 5,000.00.
+
+    """
+  floods = "\u{feff}River, Cost ,RATE\r\n\"Ouse, upper\",250000,2E-01\r\nDon, 1200.50 ,0.5"
+  expect run_tool("--reserves 100000 --target 0.1", floods, thin_and_wide)
+    == CommandResult { stdout: report, stderr: percentage_warning + cut_short_warning("floods") }
+}
