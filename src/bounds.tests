@@ -1,7 +1,8 @@
 import sim
 import tasks
-import ./amounts { Money }
-import ./model { model_error, ruin_chance }
+import ./model { expect_encloses, model_error, ruin_chance }
+import ./pool { Flood }
+import ./samples { Floods, ManyCells, SmallAmount, catalog_of, flood_of }
 
 test "one flood that exhausts the funds gives the chance that it happens at all" {
   losses = [Loss { amount: each(100, 1_000_000), rate: 0.01 }]
@@ -34,17 +35,12 @@ test "an answer from C that adds up to more than certainty isn't believed" {
   expect tasks.isolated(() => bound([], Grid(2, 100), :pessimistic)) fails tasks.StopReport { .. }
 }
 
-// A few floods, as pairs of cents and hundredths of a yearly rate.
-type Floods = List<(u8, u8)> where it.size <= 4
-type SmallAmount = Int where 1 <= it <= 400
-
-fn losses_of(floods: Floods) -> List<Loss> {
-  floods.map(((cents, rate)) => Loss { amount: Money.units(cents), rate: F64(rate) / 100.0 })
+fn losses_of(catalog: [Flood]) -> List<Loss> {
+  catalog.map(flood => Loss { amount: flood.cost, rate: flood.rate })
 }
 
-fn expect_encloses_model(bracket: Bracket, losses: [Loss], funds: Int) {
-  exact = ruin_chance(losses.map(loss => (loss.amount.units, loss.rate)), funds)
-  expect F64(bracket.low) <= exact + model_error and exact - model_error <= F64(bracket.high)
+fn model_chance(losses: [Loss], funds: Int) -> F64 {
+  ruin_chance(losses.map(loss => (loss.amount.units, loss.rate)), funds)
 }
 
 test "on any grid, the bracket holds the model's chance" (
@@ -52,11 +48,11 @@ test "on any grid, the bracket holds the model's chance" (
   funds: SmallAmount,
   step: SmallAmount,
 ) {
-  losses = losses_of(floods).sorted_by(loss => loss.amount)
-  expect_encloses_model(bracket_on(losses, Grid(Funds.units(funds), step)), losses, funds)
+  losses = losses_of(catalog_of(floods)).sorted_by(loss => loss.amount)
+  expect_encloses(bracket_on(losses, Grid(Funds.units(funds), step)), model_chance(losses, funds))
 
   to_the_cent = bracket_on(losses, Grid(Funds.units(funds), 1))
-  expect_encloses_model(to_the_cent, losses, funds)
+  expect_encloses(to_the_cent, model_chance(losses, funds))
   expect to_the_cent.high - to_the_cent.low <= 0.000000002
 }
 
@@ -132,7 +128,7 @@ test "no grid brings the bounds on a risk closer than the last decimal place" (
   step: SmallAmount,
 ) {
   risk = Loss { amount: 0.01, rate: each(5e-324, 1e-9, 1e12) }
-  losses = (losses_of(floods) + [risk]).sorted_by(loss => loss.amount)
+  losses = (losses_of(catalog_of(floods)) + [risk]).sorted_by(loss => loss.amount)
   bracket = bracket_on(losses, Grid(Funds.units(funds), step))
   expect bracket.high - bracket.low >= 0.000000001
 }
@@ -151,12 +147,9 @@ test "refined brackets hold the model's chance" (
   target: Chance,
   max_cells: SmallAmount,
 ) {
-  losses = losses_of(floods)
-  expect_encloses_model(
-    refine(losses, Funds.units(funds), target, max_cells).bracket,
-    losses,
-    funds,
-  )
+  losses = losses_of(catalog_of(floods))
+  estimate = refine(losses, Funds.units(funds), target, max_cells)
+  expect_encloses(estimate.bracket, model_chance(losses, funds))
   expect Panjer.annual_totals.calls.all(call => call.args.cells <= max_cells)
 }
 
@@ -182,9 +175,8 @@ type FloodCount = Int where 1 <= it <= 7
 type ExtraCents = Int where -20 <= it <= 20
 type CloseCalls = List<CloseCall> where 1 <= it.size <= 4
 
-// The first grid has too few cells to hold these funds to the cent, and this limit allows a second.
+// The first grid has too few cells to hold these funds to the cent.
 type LargeAmount = Int where 1001 <= it <= 60_000
-type ManyCells = Int where 2500 <= it <= 20_000
 
 // Returns the model's chance when each loss below the funds is first moved by `round`.
 fn rounded_chance(losses: [Loss], funds: Int, round: fn(Int) -> Int) -> F64 {
@@ -201,21 +193,20 @@ test "over several grids, the bracket holds the model's chance and is the tighte
   funds: LargeAmount,
   max_cells: ManyCells,
 ) {
-  var losses = floods.map(flood => Loss {
-    amount: Money.units(funds / flood.count + flood.extra_cents),
-    rate: F64(flood.hundredths) / 100.0,
-  })
+  var losses = losses_of(
+    floods.map(flood => flood_of(funds / flood.count + flood.extra_cents, flood.hundredths))
+  )
 
   losses.push(Loss { amount: 0.01, rate: 0.1 })  // Now no grid short of single cents is exact.
 
   // The target is as near the true chance as it can be while the first grid leaves it undecided.
   first = refine(losses, Funds.units(funds), 0, 1000).bracket
-  exact = rounded_chance(losses, funds, cents => cents)
+  exact = model_chance(losses, funds)
   target = Chance.units((exact * 1e9).to_int_clamped(first.low.units, first.high.units - 1))
   earlier_calls = Panjer.annual_totals.calls.size
 
   estimate = refine(losses, Funds.units(funds), target, max_cells)
-  expect_encloses_model(estimate.bracket, losses, funds)
+  expect_encloses(estimate.bracket, exact)
 
   sizes = Panjer.annual_totals.calls[earlier_calls..].map(call => call.args.cells)
   steps = [100, 50, 20, 10, 5, 2, 1].filter(step => sizes.has(funds.ceil_div(step)))

@@ -1,9 +1,12 @@
-import ./amounts { Money, Share }
+import ./amounts { Money }
 import ./bounds { Bracket }
-import ./model { Quote, all_stacks, model_error, name_of, offers_of, retained, ruin_chance }
+import ./model {
+  Quote, all_stacks, expect_encloses, model_error, name_of, offers_of, retained, ruin_chance_under,
+}
 import ./panjer { Panjer }
 import ./pool { Flood }
 import ./report
+import ./samples { Floods, ManyCells, catalog_of, flood_of }
 import ./stacks { StackSize, find_stacks }
 
 // Without cover, one flood exhausts this pool.
@@ -13,8 +16,9 @@ const plain_pool = Pool {
   target: 0.001,
 }
 
-fn offer(take name: Text, premium: Money, retention: Money) -> Offer {
-  Offer { name, contract: Contract { premium, retention, limit: 1000, share: 1 } }
+// The reinsurer takes the whole of the layer.
+fn offer(take name: Text, premium: Money, retention: Money, limit: Money = 1000) -> Offer {
+  Offer { name, contract: Contract { premium, retention, limit, share: 1 } }
 }
 
 fn chosen_from(offers: [Offer]) -> Text? { compare(plain_pool, offers, 1000).cheapest?.cover.name }
@@ -55,101 +59,74 @@ test "an offer that the grid can't decide isn't chosen" {
   expect compare(uneven, offers, 10_000).cheapest is not none
 }
 
-// Amounts are in cents, rates in hundredths, and shares in quarters.
-type Floods = List<(u8, u8)> where it.size <= 3
-type Quarters = Int where 0 <= it <= 4
-data Terms { premium: u8, retention: u8, limit: u8, quarters: Quarters }
-type Offers = List<Terms> where it.size <= 4
+// Its amounts are about the size of a generated flood's cost.
+type SmallQuote = Quote
+  where 0 <= it.premium <= 255
+    and 0 <= it.retention <= 255
+    and 0 <= it.limit <= 255
+    and 0 <= it.quarters <= 4
 
-fn catalog_of(floods: [(Int, u8)]) -> List<Flood> {
-  floods.map(((cost, rate)) => Flood { rate: F64(rate) / 100.0, cost: Money.units(cost) })
-}
-
-fn offer_of(terms: Terms) -> Offer {
-  Offer {
-    name: "",
-    contract: Contract {
-      premium: Money.units(terms.premium),
-      retention: Money.units(terms.retention),
-      limit: Money.units(terms.limit),
-      share: Share.units(terms.quarters * 250_000_000),
-    },
-  }
-}
-
-fn model_chance(floods: [(Int, u8)], reserves: Int, terms: Terms) -> F64 {
-  losses = floods.map(((cost, rate)) => {
-    covered = range_of_cents(cost).count(cent => 0 <= cent - terms.retention < terms.limit)
-    (Int(cost) - covered * terms.quarters / 4, F64(rate) / 100.0)
-  })
-
-  ruin_chance(losses, reserves - terms.premium)
-}
-
-fn range_of_cents(cost: Int) -> List<Int> { List.filled_by(cost, cent => cent) }
+type SmallQuotes = List<SmallQuote> where it.size <= 4
 
 test "every offer's bracket holds the model's chance, and the choice is really safe" (
-  small_floods: Floods,
+  floods: Floods,
   reserves: u8,
   percent: u8,
-  terms: Offers,
+  quotes: SmallQuotes,
   max_cells: u8,
 ) {
-  floods = small_floods.map(((cost, rate)) => (Int(cost), rate))
   small = Pool {
     catalog: catalog_of(floods),
     reserves: Money.units(Int(reserves) * 2),
     target: Chance.units(Int(percent) % 100 * 10_000_000),
   }
 
-  offers = terms.map(offer_of)
+  offers = offers_of(quotes)
   comparison = compare(small, offers, Int(max_cells) + 1)
   for i, assessment in comparison.offers {
-    exact = model_chance(floods, small.reserves.units, terms[i])
-    expect F64(assessment.bracket().low) <= exact + model_error
-    expect exact - model_error <= F64(assessment.bracket().high)
+    exact = ruin_chance_under(small, [quotes[i]])
+    expect_encloses(assessment.bracket(), exact)
     if comparison.cheapest == assessment { expect exact - model_error <= F64(small.target) }
   }
 }
 
 test "floods that never happen or cost nothing change nothing in the comparison" (
-  small_floods: Floods,
+  floods: Floods,
   idle_cost: u8,
   reserves: u16,
   target: Chance,
-  terms: Offers,
+  quotes: SmallQuotes,
   max_cells: u8,
 ) {
-  catalog = catalog_of(small_floods.map(((cost, rate)) => (Int(cost) * 7, rate)))
+  catalog = floods.map(((cents, hundredths)) => flood_of(Int(cents) * 7, hundredths))
   plain = Pool { catalog, reserves: Money.units(reserves), target }
   idle = each(Flood { rate: 0.0, cost: Money.units(idle_cost) }, Flood { rate: 2.0, cost: 0 })
   padded = Pool { ..plain, catalog: [idle] + catalog }
 
-  offers = terms.map(offer_of)
+  offers = offers_of(quotes)
   expect compare(padded, offers, Int(max_cells) + 1) == compare(plain, offers, Int(max_cells) + 1)
 }
 
 // Less any premium, these are still more cents than the first grid has cells.
 type LargeReserves = Int where 1300 <= it <= 20_000
-type ManyCells = Int where 2500 <= it <= 20_000
 type FloodCount = Int where 2 <= it <= 4
 
 test "an offer that takes several grids holds the model's chance, and passes only if it's safe" (
   reserves: LargeReserves,
   count: FloodCount,
   hundredths: u8,
-  terms: Terms,
+  quote: SmallQuote,
   max_cells: ManyCells,
 ) {
   // `count` of the first flood come to about the funds. The other two are above any layer, so they
   // stay a cent apart, and no grid short of single cents is exact.
-  cost = (reserves - terms.premium) / count + Int(terms.limit) * terms.quarters / 4
-  floods: List<(Int, u8)> = [(cost, hundredths), (600, 5), (601, 5)]
-  exact = model_chance(floods, reserves, terms)
-  offers = [offer_of(terms)]
+  cost = (reserves - quote.premium) / count + quote.limit * quote.quarters / 4
+  catalog = [flood_of(cost, hundredths), flood_of(600, 5), flood_of(601, 5)]
+  var large = Pool { catalog, reserves: Money.units(reserves), target: 0 }
+  exact = ruin_chance_under(large, [quote])
+  offers = offers_of([quote])
 
   // The target is as near the true chance as it can be while the first grid leaves it undecided.
-  var large = Pool { catalog: catalog_of(floods), reserves: Money.units(reserves), target: 0 }
   first = compare(large, offers, 1000).offers[0]
   (low, high) = (first.bracket().low.units, first.bracket().high.units)
   large.target = Chance.units((exact * 1e9 + each(0.0, 2.0)).to_int_clamped(low, high - 1))
@@ -157,13 +134,8 @@ test "an offer that takes several grids holds the model's chance, and passes onl
   comparison = compare(large, offers, max_cells)
   refined = comparison.offers[0]
   expect (refined.estimate.step() != first.estimate.step()) == (high - low > 1)
-  expect F64(refined.bracket().low) <= exact + model_error
-  expect exact - model_error <= F64(refined.bracket().high)
+  expect_encloses(refined.bracket(), exact)
   if comparison.cheapest is not none { expect exact - model_error <= F64(large.target) }
-}
-
-fn layer(take name: Text, premium: Money, retention: Money, limit: Money) -> Offer {
-  Offer { name, contract: Contract { premium, retention, limit, share: 1 } }
 }
 
 fn compare_stacked(pool: Pool, offers: [Offer], stack_size: StackSize) -> Comparison {
@@ -174,29 +146,29 @@ fn compare_stacked(pool: Pool, offers: [Offer], stack_size: StackSize) -> Compar
 const exposed = Pool { ..plain_pool, catalog: [Flood { rate: 0.01, cost: 1700 }] }
 
 test "a stack is chosen when it's cheaper than any offer that passes" {
-  offers = [layer("whole", 50, 0, 1700), layer("low", 10, 0, 400), layer("high", 20, 400, 400)]
+  offers = [offer("whole", 50, 0, 1700), offer("low", 10, 0, 400), offer("high", 20, 400, 400)]
   expect compare_stacked(exposed, offers, 2).cheapest?.cover.name == "low + high"
   expect compare_stacked(exposed, offers, 1).cheapest?.cover.name == "whole"
 }
 
 test "a tie goes to the lower bound, then to a single offer, and then by stack order" {
   // It takes two floods to exhaust the pool if 800 is covered, and three if 1,300 is.
-  (a, b) = (layer("a", 10, 0, 650), layer("b", 10, 650, 150))
+  (a, b) = (offer("a", 10, 0, 650), offer("b", 10, 650, 150))
   (offers, chosen): (List<Offer>, Str) = each(
-    ([a, b, layer("c", 10, 800, 650)], "a + c"),
-    ([layer("single", 20, 0, 800), a, layer("c", 10, 800, 650)], "a + c"),
-    ([a, b, layer("single", 20, 0, 800)], "single"),
-    ([layer("free", 0, 0, 0), a, b], "a + b"),
-    ([b, layer("c", 10, 800, 150), a], "b + a"),
+    ([a, b, offer("c", 10, 800, 650)], "a + c"),
+    ([offer("single", 20, 0, 800), a, offer("c", 10, 800, 650)], "a + c"),
+    ([a, b, offer("single", 20, 0, 800)], "single"),
+    ([offer("free", 0, 0, 0), a, b], "a + b"),
+    ([b, offer("c", 10, 800, 150), a], "b + a"),
   )
   expect compare_stacked(exposed, offers, 3).cheapest?.cover.name == chosen
 }
 
 test "a stack that costs more than something that passes isn't bracketed" {
   // "a + b" passes at 30. "a + c" costs as much, and the other two stacks cost more.
-  thirds = [layer("a", 10, 0, 400), layer("b", 20, 400, 400), layer("c", 20, 800, 400)]
+  thirds = [offer("a", 10, 0, 400), offer("b", 20, 400, 400), offer("c", 20, 800, 400)]
   (whole, bracketed): (Money, Int) = each((29.99, 0), (30, 2), (100, 2))
-  comparison = compare_stacked(exposed, thirds + [layer("whole", whole, 0, 1700)], 3)
+  comparison = compare_stacked(exposed, thirds + [offer("whole", whole, 0, 1700)], 3)
   expect comparison.stack_count == 4 and comparison.stacks.size == bracketed
 
   // Each assessment takes one exact grid, and a run of the recursion for each bound.
@@ -205,7 +177,7 @@ test "a stack that costs more than something that passes isn't bracketed" {
 
 test "a pool that passes with no cover still has its stacks bracketed" {
   marginal = Pool { ..plain_pool, catalog: [Flood { rate: 0.01, cost: 999 }] }
-  comparison = compare_stacked(marginal, [layer("a", 5, 0, 1), layer("b", 5, 1, 1)], 2)
+  comparison = compare_stacked(marginal, [offer("a", 5, 0, 1), offer("b", 5, 1, 1)], 2)
   expect comparison.uncovered.bracket().high <= marginal.target and comparison.cheapest is none
   expect comparison.stacks.size == 1
 }
@@ -223,11 +195,8 @@ fn assess_as_one(pool: Pool, quotes: [Quote], max_cells: CellCount) -> Assessmen
   }
 
   premium = quotes.sum(quote => quote.premium)
-  assessment = compare(net, [layer("", Money.units(premium), 0, 0)], max_cells).offers[0]
-  losses: List<(Int, F64)> = net.catalog.map(flood => (flood.cost.units, flood.rate))
-  exact = ruin_chance(losses, pool.reserves.units - premium)
-  expect F64(assessment.bracket().low) <= exact + model_error
-  expect exact - model_error <= F64(assessment.bracket().high)
+  assessment = compare(net, [offer("", Money.units(premium), 0, 0)], max_cells).offers[0]
+  expect_encloses(assessment.bracket(), ruin_chance_under(pool, quotes))
   assessment
 }
 
@@ -236,7 +205,7 @@ type Few = Int where 0 <= it <= 4
 type Layers = List<(Few, Few, Few, Few)> where it.size <= 5
 
 test "a stack is judged as one offer would be, and the choice is the best of all that pass" (
-  small_floods: Floods,
+  floods: Floods,
   reserves: u8,
   layers: Layers,
   stack_size: StackSize,
@@ -250,7 +219,7 @@ test "a stack is judged as one offer would be, and the choice is the best of all
 
   var sets: List<List<Int>> = List.filled_by(quotes.size, at => [at])
   sets += all_stacks(quotes, reserves, stack_size)
-  catalog = catalog_of(small_floods.map(((cost, rate)) => (Int(cost), rate)) + [(201, 10)])
+  catalog = catalog_of(floods) + [flood_of(201, 10)]
   deductible = each(0, Money.units(drawn_deductible / 2))
   var small = Pool { catalog, reserves: Money.units(reserves), target: 0, deductible }
   cells = Int(max_cells) + 1
@@ -376,7 +345,7 @@ test "a deductible can let a cheaper offer pass, or the pool alone" {
 
 test "an offer doesn't pass by paying for what the members already pay" {
   // Counting both the deductible and the whole layer would leave the pool 900, and not 1,200.
-  comparison = compare(Pool { ..exposed, deductible: 400 }, [layer("low", 10, 100, 400)], 1000)
+  comparison = compare(Pool { ..exposed, deductible: 400 }, [offer("low", 10, 100, 400)], 1000)
   expect comparison.offers[0].bracket() == Bracket { low: 0.009950166, high: 0.009950167 }
   expect comparison.cheapest is none
 }

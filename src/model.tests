@@ -1,6 +1,8 @@
 // A slow and obvious model for the tests, with no grid and no recursion of Panjer's.
 import ./amounts { Money, Share }
+import ./bounds { Bracket }
 import ./contract { Contract, Offer }
+import ./pool { Pool }
 
 // Returns the chance that a year's losses reach `funds`, by trying every number of times that each
 // flood could happen. Each loss is a number of cents and a yearly rate.
@@ -23,6 +25,10 @@ fn survival_chance(losses: [(Int, F64)], funds: Int) -> F64 {
 
 // How far the model's own rounding can take it from the exact chance.
 pub const model_error = 1e-13
+
+pub fn expect_encloses(bracket: Bracket, exact: F64) {
+  expect F64(bracket.low) <= exact + model_error and exact - model_error <= F64(bracket.high)
+}
 
 // Returns the chance of each annual total below `size`, by adding in one flood at a time, with
 // every number of times that it could happen. Each flood is a positive cost and a positive rate.
@@ -96,4 +102,13 @@ pub fn retained(cost: Int, quotes: [Quote], deductible: Int) -> Int {
   cents.size - quotes.sum(each => {
     cents.count(cent => 0 <= cent - each.retention < each.limit) * each.quarters / 4
   })
+}
+
+// Returns the pool's chance of exhausting its reserves if it buys all of these quotes.
+pub fn ruin_chance_under(pool: Pool, quotes: [Quote]) -> F64 {
+  losses: List<(Int, F64)> = pool.catalog.map(flood => {
+    (retained(flood.cost.units, quotes, pool.deductible.units), flood.rate)
+  })
+
+  ruin_chance(losses, pool.reserves.units - quotes.sum(quote => quote.premium))
 }

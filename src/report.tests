@@ -3,6 +3,7 @@ import ./comparison { compare }
 import ./contract { Contract, Offer, no_cover }
 import ./cover { Cover }
 import ./pool { Flood }
+import ./samples { Floods, SmallAmount, catalog_of }
 
 fn assessed(take name: Text, premium: Money, low: Chance, high: Chance) -> Assessment {
   cover = Cover(Offer { name, contract: Contract { ..no_cover.contract, premium } })
@@ -183,10 +184,7 @@ test "only the chosen, the promising and the nearest stacks have rows, and advic
   expect lines[9 + rows.size..].join("\n") == advice.join("\n")
 }
 
-// Floods as pairs of cents and hundredths of a yearly rate.
-type Floods = List<(u8, u8)> where it.size <= 3
 type Thousandths = Int where 0 <= it <= 999
-type SmallAmount = Int where 1 <= it <= 400
 
 test "the report only holds out hope of an offer that could still pass, or still be refined" (
   floods: Floods,
@@ -196,8 +194,7 @@ test "the report only holds out hope of an offer that could still pass, or still
 ) {
   // The last flood's chance alone is as near the target as a float can put it, or about half that.
   reserves = Money.units(cents)
-  var catalog =
-    floods.map(((cost, rate)) => Flood { rate: F64(rate) / 100.0, cost: Money.units(cost) })
+  var catalog = catalog_of(floods)
   rate_at_target = max(-(1.0 - F64(thousandths) / 1000.0).ln(), 1e-12)
   catalog.push(Flood { rate: rate_at_target * each(1.0, 0.5), cost: reserves })
   pool = Pool { catalog, reserves, target: Chance.units(thousandths * 1_000_000) }
