@@ -1,9 +1,9 @@
 #!/usr/bin/env python3
 """Runs the built program, $PROGRAM, on large inputs whose answers are known in closed form."""
-import os
-import subprocess
 from decimal import Decimal, getcontext
 from math import comb, factorial
+
+from harness import report_of, run_on
 
 getcontext().prec = 60
 
@@ -17,24 +17,11 @@ def poisson_tail(rate, count):
     return 1 - fewer
 
 
-def run_on(floods, layers, options, timeout=None):
-    """Runs the program on floods of (rate, cents), and layers of (premium, retention, limit)."""
-    with open("floods.csv", "w") as catalog:
-        catalog.write("rate,cost\n")
-        catalog.writelines(f"{rate},{cents // 100}.{cents % 100:02}\n" for rate, cents in floods)
-    with open("offers.csv", "w") as offers:
-        offers.write("name,premium,retention,limit,share\n")
-        offers.writelines(f"L{i},{p},{r},{limit},1\n" for i, (p, r, limit) in enumerate(layers))
-
-    command = [os.environ["PROGRAM"], "floods.csv", "offers.csv", *options.split()]
-    return subprocess.run(command, capture_output=True, text=True, timeout=timeout)
-
-
 def check(floods, reserves, target, max_cells, exact, width):
     """Checks that the pool's bracket with no cover holds `exact`, and is at most `width` wide."""
     run = run_on(floods, [], f"--reserves {reserves} --target {target} --max-cells {max_cells}")
-    assert run.returncode == 1 and run.stderr == "", run
-    row = next(line for line in run.stdout.splitlines() if line.startswith("(no cover)"))
+    _, table, _ = report_of(run, 1)
+    row = next(line for line in table if line.startswith("(no cover)"))
     low, high = map(Decimal, row.split()[3:5])
     assert low <= exact <= high, (row, exact)
     assert high - low <= Decimal(width), (row, exact)
@@ -79,10 +66,9 @@ check(
 
 def check_stack(run, code, count_line, size, exact):
     """Checks that the one stack shown is of the first `size` layers, and closely holds `exact`."""
-    assert run.returncode == code and run.stderr == "", run
-    lines = run.stdout.splitlines()
-    assert lines[4 if "--deductible" in run.args else 3] == count_line, lines[:5]
-    [row] = [line for line in lines if line.startswith("L") and " + " in line]
+    heading, table, _ = report_of(run, code)
+    assert heading[-2].startswith("Target:") and heading[-1] == count_line, heading
+    [row] = [line for line in table if " + " in line]
     assert row.split("  ")[0] == " + ".join(f"L{i}" for i in range(size)), row
     low, high = map(Decimal, row.split()[-4:-2])
     assert low <= exact <= high <= low + Decimal("1e-9"), (row, exact)
