@@ -1,7 +1,7 @@
 // Reads the catalog of floods and the offers of cover from CSV.
 import csv
 import unicode
-import ./amounts { Money, Rate, Share, has_extra_places }
+import ./amounts { Money, Rate, Share, has_extra_places, is_digits, rate_out_of_range }
 import ./contract { Contract, Offer, no_cover }
 import ./pool { Flood }
 import ./stacks { StackSize }
@@ -29,25 +29,43 @@ type Name = Text where not it.is_blank() and not appearance(it).is_empty(), "can
 data OfferRow { name: Name, premium: Money, retention: Money, limit: Money, share: Share }
 OfferRow is csv.Csv
 
-const cells = csv.RecordOptions { trim_cells: true }
+const trimming_cells = csv.RecordOptions { trim_cells: true }
 
 // How many rows a file has after its header, by the CSV library's own definition.
 spec fn row_count(text: Str) -> Int { csv.table_of(csv.without_bom(text, true), ',').size - 1 }
 
 spec fn rows_left(reader: csv.Reader) -> Int { csv.table_of(reader.remaining(), ',').size }
 
-// CSV takes all that's between two stray quotes, such as ditto marks, for one cell, which would
-// hide the rows there. It allows a lone CR inside quotes, and editors show that as a line end too.
-fn refuse_cells_over_lines(text: Str) {
+// Returns the first line that has an odd number of quotes, and its number. A lone CR ends a line
+// here, since CSV allows one inside quotes and editors show it as a line end. But it doesn't add to
+// the number, which is the one that the CSV reader would give.
+fn first_unpaired_line(text: Str) -> (Int, Str)? {
   for at, line in text.lines() {
-    unpaired = line.split('\r').first_where(part => part.count("\"") % 2 == 1) else continue
-    _ = csv.rows(unpaired, ',') catch e {
-      // The reader refuses any other misplaced quote, in its own words.
-      if e.kind is not :unclosed_quote { return }
-      fail BadInput {
-        message: "line {at + 1}: a quote isn't closed on this line, "
-          + "and a cell can't run over more than one, so look for a stray quotation mark",
-      }
+    if line.split('\r').first_where(part => part.count("\"") % 2 == 1) is some(part) {
+      return (at + 1, part)
+    }
+  }
+
+  none
+}
+
+// Whether a line that starts outside quotes is valid CSV up to its end, and ends inside them.
+fn ends_inside_quotes(line: Str) -> Bool {
+  _ = csv.rows(line, ',') catch e { return e.kind is :unclosed_quote }
+  false
+}
+
+// CSV takes all that's between two stray quotes, such as ditto marks, for one cell, which would
+// hide the rows there. Only the first line with an unpaired quote has to be looked at:
+// - The quotes in a valid cell come in pairs. So each line before that one ends outside quotes, or
+//   else isn't valid, and the reader will refuse the file there.
+// - If that line doesn't end inside quotes, it has a misplaced one. The reader will refuse the file
+//   for that, in its own words, so no later line is ever read.
+fn refuse_cells_over_lines(text: Str) {
+  if first_unpaired_line(text) is some((number, line)) and ends_inside_quotes(line) {
+    fail BadInput {
+      message: "line {number}: a quote isn't closed on this line, "
+        + "and a cell can't run over more than one, so look for a stray quotation mark",
     }
   }
 }
@@ -78,10 +96,6 @@ fn refuse_extra_places(reader: csv.Reader, columns: [Str]) {
       }
     }
   }
-}
-
-fn is_digits(text: Str) -> Bool {
-  not text.is_empty() and text.bytes.all(byte => byte.is_digit())
 }
 
 // Whether two cells could be one amount, such as 250,000 or 9,500.50, that was split at its comma.
@@ -122,7 +136,7 @@ fn rate_without_underflow(parsed: Rate, reader: csv.Reader) -> Rate {
   (digits, _) = written.cut('e')
   if not digits.bytes.any(byte => byte is '1'..='9') { return parsed }
   if digits.starts_with("-") {
-    fail csv.RecordError { column: "rate", line: reader.line, message: "must be from 0 to 1e12" }
+    fail csv.RecordError { column: "rate", line: reader.line, message: rate_out_of_range }
   }
 
   5e-324
@@ -137,7 +151,7 @@ pub fn read_catalog(text: Str) -> List<Flood> {
     invariant floods.size + rows_left(reader) == max(row_count(text), 0)
 
     refuse_split_cost(reader)
-    flood = reader.decode<Flood>(cells)
+    flood = reader.decode<Flood>(trimming_cells)
     refuse_extra_places(reader, ["cost"])
     floods.push(Flood { ..flood, rate: rate_without_underflow(flood.rate, reader) })
   }
@@ -147,33 +161,38 @@ pub fn read_catalog(text: Str) -> List<Flood> {
   floods
 }
 
-pub fn read_offers(text: Str, stack_size: StackSize = 1) -> List<Offer> {
-  var reader = open_table<OfferRow>(text), offers = List<Offer>(), names = Set<Text>()
+// The report identifies its choice by name alone, so this says why a name that looks like `seen`
+// could be taken for another row's. `taken` has how the earlier offers' names look.
+fn name_problem(seen: Str, taken: Set<Text>, stack_size: StackSize) -> Text? {
+  if seen == no_cover.name {
+    "\"{seen}\" is the row for the pool alone"
+  } else if stack_size > 1 and seen.words().has("+") {
+    "\"{seen}\" could be taken for a stack, since its plus sign stands alone"
+  } else if taken.has(seen) {
+    "there's already an offer named \"{seen}\""
+  } else {
+    none
+  }
+}
 
-  // Ignoring a term, such as a yearly cap, would overstate the cover.
+// Ignoring a term, such as a yearly cap, would overstate the cover.
+fn refuse_unknown_terms(reader: csv.Reader) {
   if reader.names.first_where(name => not csv.column_names<OfferRow>().has(name)) is some(name) {
     fail BadInput { message: "the column \"{name}\" isn't a term that can be modeled" }
   }
+}
 
+pub fn read_offers(text: Str, stack_size: StackSize = 1) -> List<Offer> {
+  var reader = open_table<OfferRow>(text), offers = List<Offer>(), names = Set<Text>()
+
+  refuse_unknown_terms(reader)
   while reader.next() {
-    OfferRow { name, premium, retention, limit, share } = reader.decode<OfferRow>(cells)
+    OfferRow { name, premium, retention, limit, share } = reader.decode<OfferRow>(trimming_cells)
     refuse_extra_places(reader, ["premium", "retention", "limit"])
 
-    // The report identifies its choice by name alone.
     seen = appearance(name)
-    if seen == no_cover.name {
-      fail BadInput { message: "line {reader.line}: \"{seen}\" is the row for the pool alone" }
-    }
-
-    if stack_size > 1 and seen.words().has("+") {
-      fail BadInput {
-        message: "line {reader.line}: \"{seen}\" could be taken for a stack, "
-          + "since its plus sign stands alone",
-      }
-    }
-
-    if names.has(seen) {
-      fail BadInput { message: "line {reader.line}: there's already an offer named \"{seen}\"" }
+    if name_problem(seen, names, stack_size) is some(problem) {
+      fail BadInput { message: "line {reader.line}: {problem}" }
     }
 
     names.add(seen)

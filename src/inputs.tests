@@ -40,6 +40,11 @@ test "a bad rate is refused, with its line" {
   }
 }
 
+test "a rate is out of range in the same words, even if it's too small for a float" {
+  expect catalog_error("rate,cost\n{each("-0.1", "-1e-400", "1.1e12")},1\n")
+    == "rate: must be from 0 to 1e12, on line 2"
+}
+
 test "a rate is only read as zero if it was written as zero" {
   zero = each("0", "0.000", "-0", "0e5", " 0.00E-12 ")
   expect read_catalog("rate,cost\n{zero},1\n")[0].rate == 0.0
