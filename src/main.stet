@@ -9,7 +9,8 @@ import system
 import ./amounts { Chance, Money, SignedMoney, has_extra_places }
 import ./comparison { compare }
 import ./grid { most_cells }
-import ./inputs
+import ./inputs/catalog_file { read_catalog }
+import ./inputs/offers_file { read_offers }
 import ./pool { Pool }
 import ./report
 import ./stacks { StackSize, find_stacks, most_stacks }
@@ -106,8 +107,8 @@ fn run(options: Options) -> Exit {
   // The comparison is of all that was read from the two files, with the limit that was given.
   claim before compare(judged, listed, limit, _) {
     limit == options.max_cells
-      and (last inputs.read_catalog returned floods and identical(judged.catalog, floods))
-      and (last inputs.read_offers returned parsed and listed == parsed)
+      and (last read_catalog returned floods and identical(judged.catalog, floods))
+      and (last read_offers returned parsed and listed == parsed)
   }
 
   // It's also of all the stacks that those offers make, for the reserves and size that were given.
@@ -141,9 +142,8 @@ fn run(options: Options) -> Exit {
     warnings.push("a target is a chance and not a percentage, so 0.5% is written 0.005")
   }
 
-  catalog = read_table(options.catalog, edit warnings, inputs.read_catalog)
-  offers =
-    read_table(options.offers, edit warnings, text => inputs.read_offers(text, options.stack))
+  catalog = read_table(options.catalog, edit warnings, read_catalog)
+  offers = read_table(options.offers, edit warnings, text => read_offers(text, options.stack))
   pool = Pool {
     catalog,
     reserves: options.reserves.amount,
