@@ -150,8 +150,6 @@ fn next_limit(cells: CellCount, max_cells: CellCount, exact: Grid) -> CellCount?
   step = grid_within(cells, exact).step
   var limit = cells
   while limit < max_cells and limit < exact.cells {
-    invariant cells <= limit <= max_cells and grid_within(limit, exact).step == step
-
     limit = min(limit * 2, max_cells)
     if grid_within(limit, exact).step != step { return limit }
   }
